@@ -1,0 +1,14 @@
+# Notes
+
+## Open questions about the spec
+- **Is an equally high peak "higher ground"?** We say no. In `0 5 3 5 0` both peaks have a prominence of 5, as they do in SciPy. The other reading would give one of them 2. It matters for coarse data, where one summit can show up as twins, and `min_distance` is the cure.
+- **Is "minimum distance" counted in items?** We say yes, since a sequence has no other axis. Unevenly sampled data has to be resampled before distances and widths can mean metres or seconds.
+
+## Rules that must always hold
+1. Every peak is found, and nothing else is. A flat top counts once.
+2. A peak's prominence is what I'd get by walking outward from it the slow way.
+3. Raising the prominence threshold only removes peaks, with or without spacing. The survivors keep their positions and measurements.
+4. No two peaks that I get are closer than the distance I asked for, and a peak only loses its place to a kept one that outranks it.
+5. Valleys are exactly the peaks of the negated scores.
+6. Finding all the prominences takes linear time, whatever the shape of the data.
+7. A bad score is reported, and never turns into a wrong peak or a measurement that isn't a number.

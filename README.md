@@ -1,0 +1,3 @@
+# peaks
+
+Finds peaks and valleys in any scored sequence. SPEC.md says what it has to do.

@@ -1,0 +1,3 @@
+// Finds the peaks and valleys of any sequence whose items can be scored.
+
+pub module

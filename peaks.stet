@@ -2,12 +2,16 @@
 
 pub module
 
+import ./steps/prominence
 import ./steps/tops
 
 pub type Ends = tops.Ends
 
 pub data Options {
-  // With :cut_off an end is never a peak, and with :complete it can be.
+  // Peaks that are less prominent than this are left out.
+  min_prominence: F64 = 0.0,
+  // With :cut_off, an end is never a peak, and counts as the way to higher ground. With :complete,
+  // an end can be a peak and leads nowhere, so the highest peak is measured from the lowest score.
   ends: Ends = :cut_off,
 }
 
@@ -18,16 +22,23 @@ pub data Peak {
   // The first and last items of the top. They differ only if it's flat.
   first: Size,
   last: Size,
+  // How far it rises above the highest saddle that leads to higher ground. It's always above 0.
+  prominence: F64,
 }
 
 pub type Problem =
   // The item at this position scored NaN or an infinity.
   | not_finite(Size)
+  // The difference between the highest score and the lowest doesn't fit in an F64.
+  | range_too_wide
+  | threshold_is_nan
 
 Problem is Shown {
   fn text(self) -> Text {
     match self {
       :not_finite(position) => "the score at position {position} isn't a finite number"
+      :range_too_wide => "the highest and lowest scores are too far apart to subtract"
+      :threshold_is_nan => "min_prominence isn't a number"
     }
   }
 }
@@ -43,9 +54,35 @@ pub fn find<T, E>(
 
 // The same as find, for a sequence that's already a list of scores.
 pub fn find_in_scores(scores: [F64], options: Options = Options {}) -> List<Peak> fails Problem {
-  // Skipping a bad score would make up a slope across the gap, and could hide a peak or a saddle.
-  if scores.find_where(score => not score.is_finite()) is some(at) { fail :not_finite(at) }
+  if options.min_prominence.is_nan() { fail :threshold_is_nan }
+  check_scores(scores)
 
   found = tops.find(scores, options.ends)
-  found.map(top => Peak { position: top.middle(), first: top.first, last: top.last })
+  prominences = prominence.measure(scores, found.map(top => top.middle()), options.ends)
+  var peaks = List<Peak>()
+  for k, top in found {
+    if prominences[k] < options.min_prominence { continue }
+    peaks.push(Peak {
+      position: top.middle(),
+      first: top.first,
+      last: top.last,
+      prominence: prominences[k],
+    })
+  }
+
+  peaks
+}
+
+fn check_scores(scores: [F64]) fails Problem {
+  var lowest = scores.first() else return
+  var highest = lowest
+  for at, score in scores {
+    // Skipping a bad score would make up a slope across the gap, and could hide a peak or a saddle.
+    if not score.is_finite() { fail :not_finite(at) }
+    if score < lowest { lowest = score }
+    if score > highest { highest = score }
+  }
+
+  // An infinite prominence couldn't be ranked, or halved to find a width.
+  if not (highest - lowest).is_finite() { fail :range_too_wide }
 }

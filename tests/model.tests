@@ -1,0 +1,96 @@
+// Compares the package with a slow version that's written from the spec and shares none of its
+// code.
+import peaks { Ends, Options }
+
+data Found { position: Int, first: Int, last: Int, prominence: F64 }
+
+// Returns the lowest score on a walk from a peak, and whether the walk came to higher ground.
+fn walk(scores: [F64], from: Int, step: Int) -> (F64, Bool) {
+  var lowest = scores[from], at = from
+  while scores.get(at) is some(score) {
+    if score > scores[from] { return (lowest, true) }
+    lowest = min(lowest, score)
+    at += step
+  }
+
+  (lowest, false)
+}
+
+fn slow_prominence(scores: [F64], at: Int, ends: Ends) -> F64 {
+  var saddles = List<F64>()
+  for step in [-1, 1] {
+    (lowest, is_higher) = walk(scores, at, step)
+    if is_higher or ends == :cut_off { saddles.push(lowest) }
+  }
+
+  scores[at] - (saddles.max() else scores.min() else panic("a peak has a score"))
+}
+
+fn slow_peaks(scores: [F64], options: Options) -> List<Found> {
+  var found = List<Found>()
+  for position, height in scores {
+    var first = position, last = position
+    while scores.get(first - 1) == height { first -= 1 }
+    while scores.get(last + 1) == height { last += 1 }
+    if position != first + (last - first) / 2 { continue }
+
+    neighbors = [first - 1, last + 1].filter_map(at => scores.get(at))
+    needed = if options.ends == :cut_off { 2 } else { 1 }
+    if neighbors.size < needed or neighbors.any(score => score > height) { continue }
+
+    prominence = slow_prominence(scores, position, options.ends)
+    if prominence >= options.min_prominence {
+      found.push(Found { position, first, last, prominence })
+    }
+  }
+
+  found
+}
+
+fn compare(scores: [F64], options: Options) {
+  fast = peaks.find_in_scores(scores, options)
+  slow = slow_peaks(scores, options)
+  expect fast.map(peak => Found {
+    position: peak.position,
+    first: peak.first,
+    last: peak.last,
+    prominence: peak.prominence,
+  }) == slow
+}
+
+test "every sequence of up to six scores on four levels agrees with the slow way" {
+  options = Options { ends: each(Ends.all) }
+  for size in 0..=6 {
+    for code in 0..1 << (2 * size) {
+      compare(List.filled_by(size, at => F64((code >> (2 * at)) & 3)), options)
+    }
+  }
+}
+
+// With so few levels, flat tops and ties are common.
+type Level = Int where 0 <= it <= 7
+
+test "coarse scores agree with the slow way" (levels: List<Level>, threshold: Level, ends: Ends) {
+  compare(levels.map(level => F64(level)), Options { min_prominence: F64(threshold), ends })
+}
+
+type Float = ordinary(F64) | largest | most_negative | tiniest
+
+table Float.value(self) -> F64 {
+  :ordinary(value) => value
+  :largest         => F64.max_value()
+  :most_negative   => -F64.max_value()
+  :tiniest         => F64.from_bits(1)
+}
+
+test "any floats agree with the slow way, or are refused" (floats: List<Float>, ends: Ends) {
+  scores = floats.map(float => float.value())
+  options = Options { ends }
+  if scores.find_where(score => not score.is_finite()) is some(at) {
+    expect peaks.find_in_scores(scores, options) fails :not_finite(at)
+  } else if scores.any(a => scores.any(b => not (a - b).is_finite())) {
+    expect peaks.find_in_scores(scores, options) fails :range_too_wide
+  } else {
+    compare(scores, options)
+  }
+}

@@ -1,0 +1,45 @@
+import peaks { Ends, Options }
+
+fn prominences(scores: [F64], ends: Ends = :cut_off) -> List<F64> {
+  peaks.find_in_scores(scores, Options { ends }).map(peak => peak.prominence)
+}
+
+test "a peak is measured from the higher of its two saddles" {
+  expect prominences([0.0, 9.0, 1.0, 5.0, 3.0, 8.0, 0.0], each(Ends.all)) == [9.0, 2.0, 7.0]
+}
+
+test "the walk passes over lower peaks" {
+  scores = [0.0, 9.0, 2.0, 4.0, 3.0, 7.0, 1.0, 8.0, 0.0]
+  expect prominences(scores, each(Ends.all)) == [9.0, 1.0, 5.0, 7.0]
+}
+
+test "an equally high peak isn't higher ground" {
+  expect prominences([0.0, 5.0, 3.0, 5.0, 0.0], each(Ends.all)) == [5.0, 5.0]
+}
+
+test "an end may lead to higher ground only if the sequence was cut off" {
+  scores = [0.0, 10.0, 2.0, 5.0, 4.0]
+  expect prominences(scores, :cut_off) == [8.0, 1.0]
+  expect prominences(scores, :complete) == [10.0, 3.0]
+}
+
+test "a summit finish is measured from the lowest point of the route" {
+  expect prominences([3.0, 4.0, 1.0, 9.0], :complete) == [3.0, 8.0]
+}
+
+test "a peak that just meets the threshold is kept" {
+  scores = [0.0, 9.0, 1.0, 5.0, 3.0, 8.0, 0.0]
+  count = each((-1.0, 3), (2.0, 3), (2.5, 2), (9.0, 1), (F64.infinity(), 0))
+  expect peaks.find_in_scores(scores, Options { min_prominence: count.0 }).size == count.1
+}
+
+test "a threshold that isn't a number is refused" {
+  options = Options { min_prominence: F64.nan() }
+  expect peaks.find_in_scores([0.0, 1.0, 0.0], options) fails :threshold_is_nan
+}
+
+test "scores are refused only if their difference would overflow" {
+  most = F64.max_value()
+  expect prominences([0.0, most, 0.0]) == [most]
+  expect prominences([-most, most, -most]) fails :range_too_wide
+}

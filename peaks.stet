@@ -4,6 +4,7 @@ pub module
 
 import ./steps/prominence
 import ./steps/tops
+import ./steps/width
 
 pub type Ends = tops.Ends
 
@@ -24,7 +25,16 @@ pub data Peak {
   last: Size,
   // How far it rises above the highest saddle that leads to higher ground. It's always above 0.
   prominence: F64,
+  // The distance between its edges, in items.
+  width: F64,
+  // The nearest places where it has fallen by half its prominence, taking the scores to be joined
+  // by straight lines. If the sequence ends first, that end is the edge.
+  left_edge: F64,
+  right_edge: F64,
 }
+
+// A peak whose width hasn't been measured yet, since it may still be left out.
+data Candidate { top: tops.Top, prominence: F64 }
 
 pub type Problem =
   // The item at this position scored NaN or an infinity.
@@ -57,20 +67,28 @@ pub fn find_in_scores(scores: [F64], options: Options = Options {}) -> List<Peak
   if options.min_prominence.is_nan() { fail :threshold_is_nan }
   check_scores(scores)
 
-  found = tops.find(scores, options.ends)
-  prominences = prominence.measure(scores, found.map(top => top.middle()), options.ends)
-  var peaks = List<Peak>()
-  for k, top in found {
-    if prominences[k] < options.min_prominence { continue }
-    peaks.push(Peak {
-      position: top.middle(),
-      first: top.first,
-      last: top.last,
-      prominence: prominences[k],
-    })
-  }
+  all = candidates(scores, options.ends)
+  with_widths(scores, all.filter(candidate => candidate.prominence >= options.min_prominence))
+}
 
-  peaks
+fn candidates(scores: [F64], ends: Ends) -> List<Candidate> {
+  found = tops.find(scores, ends)
+  prominences = prominence.measure(scores, found.map(top => top.middle()), ends)
+  List.filled_by(found.size, k => Candidate { top: found[k], prominence: prominences[k] })
+}
+
+fn with_widths(scores: [F64], chosen: [Candidate]) -> List<Peak> {
+  positions = chosen.map(candidate => candidate.top.middle())
+  reaches = width.measure(scores, positions, chosen.map(candidate => candidate.prominence))
+  List.filled_by(chosen.size, k => Peak {
+    position: positions[k],
+    first: chosen[k].top.first,
+    last: chosen[k].top.last,
+    prominence: chosen[k].prominence,
+    width: reaches[k].left + reaches[k].right,
+    left_edge: F64(positions[k]) - reaches[k].left,
+    right_edge: F64(positions[k]) + reaches[k].right,
+  })
 }
 
 fn check_scores(scores: [F64]) fails Problem {

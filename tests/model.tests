@@ -47,6 +47,22 @@ fn slow_peaks(scores: [F64], options: Options) -> List<Found> {
   found
 }
 
+// Walks from a peak until it has fallen by half its prominence, or the sequence ends.
+fn slow_edge(scores: [F64], peak: Found, step: Int) -> F64 {
+  var at = peak.position
+  while scores.get(at + step) is some(next) {
+    fallen = (scores[peak.position] - scores[at]) / peak.prominence
+    fallen_next = (scores[peak.position] - next) / peak.prominence
+    if fallen_next >= 0.5 {
+      return F64(at) + F64(step) * (0.5 - fallen) / (fallen_next - fallen)
+    }
+
+    at += step
+  }
+
+  F64(at)
+}
+
 fn compare(scores: [F64], options: Options) {
   fast = peaks.find_in_scores(scores, options)
   slow = slow_peaks(scores, options)
@@ -56,6 +72,16 @@ fn compare(scores: [F64], options: Options) {
     last: peak.last,
     prominence: peak.prominence,
   }) == slow
+
+  // The two add the same distances in different orders, so their last bits can differ.
+  for k, peak in fast {
+    left = slow_edge(scores, slow[k], -1)
+    right = slow_edge(scores, slow[k], 1)
+    expect (peak.left_edge - left).abs() < 1e-11 and (peak.right_edge - right).abs() < 1e-11
+    expect (peak.width - (right - left)).abs() < 1e-11
+    expect 0.0 <= peak.left_edge <= F64(peak.first)
+    expect F64(peak.last) <= peak.right_edge <= F64(scores.size - 1)
+  }
 }
 
 test "every sequence of up to six scores on four levels agrees with the slow way" {

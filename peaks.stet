@@ -3,6 +3,7 @@
 pub module
 
 import ./steps/prominence
+import ./steps/selection { Candidate }
 import ./steps/tops
 import ./steps/width
 
@@ -11,6 +12,9 @@ pub type Ends = tops.Ends
 pub data Options {
   // Peaks that are less prominent than this are left out.
   min_prominence: F64 = 0.0,
+  // The positions of any two peaks differ by at least this. Crowded peaks are settled from the most
+  // prominent down, and a tie goes to the earlier one.
+  min_distance: Int = 0,
   // With :cut_off, an end is never a peak, and counts as the way to higher ground. With :complete,
   // an end can be a peak and leads nowhere, so the highest peak is measured from the lowest score.
   ends: Ends = :cut_off,
@@ -32,9 +36,6 @@ pub data Peak {
   left_edge: F64,
   right_edge: F64,
 }
-
-// A peak whose width hasn't been measured yet, since it may still be left out.
-data Candidate { top: tops.Top, prominence: F64 }
 
 pub type Problem =
   // The item at this position scored NaN or an infinity.
@@ -68,17 +69,27 @@ pub fn find_in_scores(scores: [F64], options: Options = Options {}) -> List<Peak
   check_scores(scores)
 
   all = candidates(scores, options.ends)
-  with_widths(scores, all.filter(candidate => candidate.prominence >= options.min_prominence))
+  with_widths(scores, selection.select(all, options.min_prominence, options.min_distance))
+}
+
+// Returns the peaks from the most prominent down, in the order that settles crowded ones.
+pub fn ranked(peaks: [Peak]) -> List<Peak> {
+  peaks.sorted_by(peak => (-peak.prominence, peak.position))
 }
 
 fn candidates(scores: [F64], ends: Ends) -> List<Candidate> {
   found = tops.find(scores, ends)
-  prominences = prominence.measure(scores, found.map(top => top.middle()), ends)
-  List.filled_by(found.size, k => Candidate { top: found[k], prominence: prominences[k] })
+  positions = found.map(top => top.middle())
+  prominences = prominence.measure(scores, positions, ends)
+  List.filled_by(found.size, k => Candidate {
+    top: found[k],
+    position: positions[k],
+    prominence: prominences[k],
+  })
 }
 
 fn with_widths(scores: [F64], chosen: [Candidate]) -> List<Peak> {
-  positions = chosen.map(candidate => candidate.top.middle())
+  positions = chosen.map(candidate => candidate.position)
   reaches = width.measure(scores, positions, chosen.map(candidate => candidate.prominence))
   List.filled_by(chosen.size, k => Peak {
     position: positions[k],

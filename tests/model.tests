@@ -1,6 +1,7 @@
 // Compares the package with a slow version that's written from the spec and shares none of its
 // code.
 import peaks { Ends, Options }
+import random
 
 data Found { position: Int, first: Int, last: Int, prominence: F64 }
 
@@ -47,6 +48,23 @@ fn slow_peaks(scores: [F64], options: Options) -> List<Found> {
   found
 }
 
+// Keeps the best peak that's left and discards those near it, until none are left.
+fn slow_spacing(found: [Found], min_distance: Int) -> List<Found> {
+  var waiting = copy found, kept = List<Found>()
+  while not waiting.is_empty() {
+    var best = 0
+    for k, peak in waiting {
+      if peak.prominence > waiting[best].prominence { best = k }
+    }
+
+    winner = waiting.remove(best)
+    kept.push(winner)
+    waiting.retain(peak => (peak.position - winner.position).abs() >= min_distance)
+  }
+
+  found.filter(peak => kept.has(peak))
+}
+
 // Walks from a peak until it has fallen by half its prominence, or the sequence ends.
 fn slow_edge(scores: [F64], peak: Found, step: Int) -> F64 {
   var at = peak.position
@@ -65,7 +83,7 @@ fn slow_edge(scores: [F64], peak: Found, step: Int) -> F64 {
 
 fn compare(scores: [F64], options: Options) {
   fast = peaks.find_in_scores(scores, options)
-  slow = slow_peaks(scores, options)
+  slow = slow_spacing(slow_peaks(scores, options), options.min_distance)
   expect fast.map(peak => Found {
     position: peak.position,
     first: peak.first,
@@ -85,7 +103,7 @@ fn compare(scores: [F64], options: Options) {
 }
 
 test "every sequence of up to six scores on four levels agrees with the slow way" {
-  options = Options { ends: each(Ends.all) }
+  options = Options { min_distance: each(0, 3), ends: each(Ends.all) }
   for size in 0..=6 {
     for code in 0..1 << (2 * size) {
       compare(List.filled_by(size, at => F64((code >> (2 * at)) & 3)), options)
@@ -96,8 +114,23 @@ test "every sequence of up to six scores on four levels agrees with the slow way
 // With so few levels, flat tops and ties are common.
 type Level = Int where 0 <= it <= 7
 
-test "coarse scores agree with the slow way" (levels: List<Level>, threshold: Level, ends: Ends) {
-  compare(levels.map(level => F64(level)), Options { min_prominence: F64(threshold), ends })
+test "coarse scores agree with the slow way" (
+  levels: List<Level>,
+  threshold: Level,
+  min_distance: Level,
+  ends: Ends,
+) {
+  compare(levels.map(level => F64(level)), Options {
+    min_prominence: F64(threshold),
+    min_distance,
+    ends,
+  })
+}
+
+test "a long random walk agrees with the slow way" {
+  var rng = random.new(each(1, 2, 3)), scores = [0.0].list()
+  for at in 0..1500 { scores.push(scores[at] + F64(rng.below(7) - 3)) }
+  compare(scores, Options { min_distance: each(0, 5, 60), ends: each(Ends.all) })
 }
 
 type Float = ordinary(F64) | largest | most_negative | tiniest
@@ -109,9 +142,13 @@ table Float.value(self) -> F64 {
   :tiniest         => F64.from_bits(1)
 }
 
-test "any floats agree with the slow way, or are refused" (floats: List<Float>, ends: Ends) {
+test "any floats agree with the slow way, or are refused" (
+  floats: List<Float>,
+  min_distance: Int,
+  ends: Ends,
+) {
   scores = floats.map(float => float.value())
-  options = Options { ends }
+  options = Options { min_distance, ends }
   if scores.find_where(score => not score.is_finite()) is some(at) {
     expect peaks.find_in_scores(scores, options) fails :not_finite(at)
   } else if scores.any(a => scores.any(b => not (a - b).is_finite())) {

@@ -1,0 +1,46 @@
+import peaks { Ends, Options }
+
+fn positions(scores: [F64], min_distance: Int) -> List<Int> {
+  peaks.find_in_scores(scores, Options { min_distance }).map(peak => Int(peak.position))
+}
+
+test "peaks may be exactly the minimum distance apart" {
+  scores = [0.0, 2.0, 0.0, 0.0, 3.0, 0.0]
+  expect positions(scores, each(Int.min_value(), 0, 1, 3)) == [1, 4]
+  expect positions(scores, each(4, Int.max_value())) == [4]
+}
+
+test "the more prominent peak wins, even against a higher one" {
+  // The 8 is only a shoulder of the 9, but the 5 stands alone.
+  expect positions([0.0, 9.0, 7.0, 7.0, 7.0, 8.0, 0.0, 5.0, 0.0], 3) == [1, 7]
+}
+
+test "a tie goes to the earlier peak" {
+  expect positions([0.0, 5.0, 0.0, 5.0, 0.0, 5.0, 0.0, 5.0, 0.0], 3) == [1, 5]
+}
+
+test "a peak that was crowded out can't crowd out another" {
+  expect positions([0.0, 9.0, 0.0, 8.0, 0.0, 7.0, 0.0], 3) == [1, 5]
+}
+
+test "ranking goes by prominence, and then by position" {
+  found = peaks.find_in_scores([0.0, 9.0, 7.0, 8.0, 0.0, 5.0, 0.0, 5.0, 0.0])
+  ranking = peaks.ranked(each(found, found.reversed()))
+  expect ranking.map(peak => Int(peak.position)) == [1, 5, 7, 3]
+}
+
+type Level = Int where 0 <= it <= 7
+
+test "raising the threshold only removes peaks" (
+  levels: List<Level>,
+  min_distance: Level,
+  ends: Ends,
+) {
+  scores = levels.map(level => F64(level))
+  all = peaks.find_in_scores(scores, Options { min_distance, ends })
+  for threshold in 0..=8 {
+    min_prominence = F64(threshold)
+    survivors = peaks.find_in_scores(scores, Options { min_prominence, min_distance, ends })
+    expect survivors == all.filter(peak => peak.prominence >= min_prominence)
+  }
+}

@@ -63,6 +63,15 @@ pub fn find<T, E>(
   find_in_scores(items.map(score), options)
 }
 
+// Returns the peaks of the negated scores, so a valley's prominence is its depth, and is positive.
+pub fn find_valleys<T, E>(
+  items: [T],
+  score: fn(T) -> F64 fails E,
+  options: Options = Options {},
+) -> List<Peak> fails Problem | E {
+  find(items, item => -score(item), options)
+}
+
 // The same as find, for a sequence that's already a list of scores.
 pub fn find_in_scores(scores: [F64], options: Options = Options {}) -> List<Peak> fails Problem {
   if options.min_prominence.is_nan() { fail :threshold_is_nan }

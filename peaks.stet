@@ -2,6 +2,7 @@
 
 pub module
 
+import ./rules { are_finite, differences_fit }
 import ./steps/prominence
 import ./steps/selection { Candidate }
 import ./steps/tops
@@ -74,6 +75,14 @@ pub fn find_valleys<T, E>(
 
 // The same as find, for a sequence that's already a list of scores.
 pub fn find_in_scores(scores: [F64], options: Options = Options {}) -> List<Peak> fails Problem {
+  claim (fails :threshold_is_nan) == options.min_prominence.is_nan()
+  claim if succeeds { are_finite(scores) and differences_fit(scores) }
+  claim if fails :not_finite(at) {
+    at < scores.size and are_finite(scores[..at]) and not scores[at].is_finite()
+  }
+
+  claim if fails :range_too_wide { are_finite(scores) and not differences_fit(scores) }
+
   if options.min_prominence.is_nan() { fail :threshold_is_nan }
   check_scores(scores)
 
@@ -87,6 +96,8 @@ pub fn ranked(peaks: [Peak]) -> List<Peak> {
 }
 
 fn candidates(scores: [F64], ends: Ends) -> List<Candidate> {
+  proved require are_finite(scores)
+
   found = tops.find(scores, ends)
   positions = found.map(top => top.middle())
   prominences = prominence.measure(scores, positions, ends)
@@ -112,9 +123,21 @@ fn with_widths(scores: [F64], chosen: [Candidate]) -> List<Peak> {
 }
 
 fn check_scores(scores: [F64]) fails Problem {
+  claim never fails :threshold_is_nan
+  claim if succeeds { are_finite(scores) and differences_fit(scores) }
+  claim if fails :not_finite(at) {
+    at < scores.size and are_finite(scores[..at]) and not scores[at].is_finite()
+  }
+
+  claim if fails :range_too_wide { are_finite(scores) and not differences_fit(scores) }
+
   var lowest = scores.first() else return
   var highest = lowest
   for at, score in scores {
+    invariant every k in 0..at { scores[k].is_finite() and lowest <= scores[k] <= highest }
+    invariant any k in 0..max(at, 1) { identical(scores[k], lowest) }
+    invariant any k in 0..max(at, 1) { identical(scores[k], highest) }
+
     // Skipping a bad score would make up a slope across the gap, and could hide a peak or a saddle.
     if not score.is_finite() { fail :not_finite(at) }
     if score < lowest { lowest = score }
@@ -123,4 +146,18 @@ fn check_scores(scores: [F64]) fails Problem {
 
   // An infinite prominence couldn't be ranked, or halved to find a width.
   if not (highest - lowest).is_finite() { fail :range_too_wide }
+  prove every a in scores {
+    every b in scores {
+      if b <= a { (a - b).is_finite() }
+    }
+  } by {
+    difference_fits(a, b, lowest, highest)
+  }
+}
+
+proof fn difference_fits(a: F64, b: F64, lowest: F64, highest: F64) {
+  require lowest <= b <= a <= highest, (highest - lowest).is_finite()
+  claim (a - b).is_finite()
+
+  prove 0.0 <= a - b <= highest - b <= highest - lowest
 }

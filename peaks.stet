@@ -2,7 +2,8 @@
 
 pub module
 
-import ./rules { are_finite, differences_fit }
+import cost
+import ./rules { are_finite, differences_fit, is_top, slow_prominence }
 import ./steps/prominence
 import ./steps/selection { Candidate }
 import ./steps/tops
@@ -97,6 +98,25 @@ pub fn ranked(peaks: [Peak]) -> List<Peak> {
 
 fn candidates(scores: [F64], ends: Ends) -> List<Candidate> {
   proved require are_finite(scores)
+  claim every each in result {
+    is_top(scores, each.top.first, each.top.last, ends)
+      and each.position == (each.top.first + each.top.last) / 2
+      and each.prominence == slow_prominence(scores, each.position, ends)
+  }
+
+  claim every last in 0..scores.size {
+    every first in 0..=last {
+      if is_top(scores, first, last, ends) {
+        any each in result { each.top.first == first and each.top.last == last }
+      }
+    }
+  }
+
+  claim every j in 0..result.size {
+    every i in 0..j { result[i].position < result[j].position }
+  }
+
+  claim cost.steps() <= 30 * scores.size + 40
 
   found = tops.find(scores, ends)
   positions = found.map(top => top.middle())

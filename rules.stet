@@ -24,3 +24,51 @@ pub spec fn is_top(scores: [F64], first: Int, last: Int, ends: Ends) -> Bool {
     and (if last == scores.size - 1 { ends == :complete } else { scores[last + 1] < scores[last] })
     and last - first + 1 < scores.size
 }
+
+pub spec data SlowWalk { lowest: F64, meets_higher: Bool }
+
+// Walks from `at`, one item at a time, until a score is above the height or the sequence ends.
+pub spec fn walk_left(scores: [F64], at: Int, height: F64) -> SlowWalk {
+  decreases at + 1
+
+  score = scores.get(at) else return SlowWalk { lowest: height, meets_higher: false }
+  if score > height { return SlowWalk { lowest: height, meets_higher: true } }
+  passing(score, walk_left(scores, at - 1, height))
+}
+
+pub spec fn walk_right(scores: [F64], at: Int, height: F64) -> SlowWalk {
+  decreases scores.size - at
+
+  score = scores.get(at) else return SlowWalk { lowest: height, meets_higher: false }
+  if score > height { return SlowWalk { lowest: height, meets_higher: true } }
+  passing(score, walk_right(scores, at + 1, height))
+}
+
+// A walk that passes over a score, and then goes on as `rest` does.
+pub spec fn passing(score: F64, rest: SlowWalk) -> SlowWalk {
+  SlowWalk { ..rest, lowest: if score < rest.lowest { score } else { rest.lowest } }
+}
+
+// The height above the highest saddle that leads to higher ground. If there's none, it's the height
+// above the lowest score.
+pub spec fn slow_prominence(scores: [F64], at: Int, ends: Ends) -> F64 {
+  require 0 <= at < scores.size
+
+  height = scores[at]
+  left = walk_left(scores, at, height)
+  right = walk_right(scores, at, height)
+  if ends == :cut_off or (left.meets_higher and right.meets_higher) {
+    return height - max(left.lowest, right.lowest)
+  }
+
+  if left.meets_higher { return height - left.lowest }
+  if right.meets_higher { return height - right.lowest }
+  height - min(left.lowest, right.lowest)
+}
+
+// Whether these are positions in a sequence of that size, from left to right.
+pub spec fn are_ascending(positions: [Size], size: Int) -> Bool {
+  every j in 0..positions.size {
+    positions[j] < size and every i in 0..j { positions[i] < positions[j] }
+  }
+}

@@ -1,5 +1,9 @@
 // Measures every peak's prominence in two sweeps, one for each side.
 
+import cost
+import ../rules {
+  SlowWalk, are_ascending, are_finite, passing, slow_prominence, walk_left, walk_right,
+}
 import ./mirror
 import ./tops { Ends }
 
@@ -11,8 +15,19 @@ data Stretch { height: F64, lowest: F64 }
 
 // Returns the prominence at each of the positions, which have to be in ascending order.
 pub fn measure(scores: [F64], positions: [Size], ends: Ends) -> List<F64> {
+  proved require are_finite(scores) and are_ascending(positions, scores.size)
+  claim result.size == positions.size
+  claim every k, at in positions { result[k] == slow_prominence(scores, at, ends) }
+  claim cost.steps() <= 10 * scores.size + 4 * positions.size + 20
+
   left = walks_left(scores, positions)
   right = walks_left(scores.reversed(), mirror.positions(positions, scores.size))
+  prove every k, at in positions {
+    agrees(right[positions.size - 1 - k], walk_right(scores, at, scores[at]))
+  } by {
+    mirrored_walk(scores, at, scores[at])
+  }
+
   List.filled_by(positions.size, k => {
     scores[positions[k]] - base(left[k], right[positions.size - 1 - k], ends)
   })
@@ -36,12 +51,37 @@ fn base(left: Walk, right: Walk, ends: Ends) -> F64 {
 // can enter a stretch can cross all of it, so it takes the stretch over in one step. Each item is
 // pushed once and popped at most once, which makes the sweep linear.
 fn walks_left(scores: [F64], starts: [Size]) -> List<Walk> {
+  proved require are_finite(scores) and are_ascending(starts, scores.size)
+  claim result.size == starts.size
+  claim every k, at in starts { agrees(result[k], walk_left(scores, at, scores[at])) }
+  claim cost.steps() <= 4 * scores.size + 4
+
   var walks = List<Walk>(), stack = List<Stretch>()
   for at, height in scores {
+    invariant cost.steps() + stack.size <= 4 * at + 2
+    invariant walks.size <= starts.size and (walks.size == starts.size or at <= starts[walks.size])
+    invariant every k, walk in walks {
+      agrees(walk, walk_left(scores, starts[k], scores[starts[k]]))
+    }
+
+    invariant every stretch in stack { stretch.height.is_finite() and stretch.lowest.is_finite() }
+    invariant every limit: F64 {
+      if limit.is_finite() { walk_over(stack, limit) == walk_left(scores, at - 1, limit) }
+    }
+
     if walks.size == starts.size { break }
 
     var lowest = height
     while stack.last() is some(stretch) and stretch.height <= height {
+      invariant cost.steps() + stack.size <= 4 * at + 3
+      invariant lowest.is_finite() and lowest <= height
+      invariant every each in stack { each.height.is_finite() and each.lowest.is_finite() }
+      invariant every limit: F64 {
+        if limit.is_finite() and limit >= height {
+          passing(lowest, walk_over(stack, limit)) == walk_left(scores, at, limit)
+        }
+      }
+
       if stretch.lowest < lowest { lowest = stretch.lowest }
       _ = stack.pop()
     }
@@ -54,4 +94,25 @@ fn walks_left(scores: [F64], starts: [Size]) -> List<Walk> {
   }
 
   walks
+}
+
+spec fn agrees(walk: Walk, slow: SlowWalk) -> Bool {
+  walk.lowest == slow.lowest and walk.meets_higher == slow.meets_higher
+}
+
+// A walk to the left that takes a stretch at a time.
+spec fn walk_over(stack: [Stretch], height: F64) -> SlowWalk {
+  stretch = stack.last() else return SlowWalk { lowest: height, meets_higher: false }
+  if stretch.height > height { return SlowWalk { lowest: height, meets_higher: true } }
+  passing(stretch.lowest, walk_over(stack[..stack.size - 1], height))
+}
+
+proof fn mirrored_walk(scores: [F64], at: Int, height: F64) {
+  decreases scores.size - at
+  claim identical(
+    walk_left(scores.reversed(), scores.size - 1 - at, height),
+    walk_right(scores, at, height),
+  )
+
+  if 0 <= at < scores.size { mirrored_walk(scores, at + 1, height) }
 }

@@ -1,5 +1,6 @@
 // Finds where the peaks are, before anything about them is measured.
 
+import cost
 import ../rules { are_finite, is_top }
 
 // What lies beyond the first and the last item.
@@ -23,9 +24,11 @@ pub fn find(scores: [F64], ends: Ends) -> List<Top> {
   }
 
   claim has_every_top(result, scores, scores.size, ends)
+  claim result.size <= scores.size and cost.steps() <= 2 * scores.size + 2
 
   var tops = List<Top>(), first: Size = 0
   for last, score in scores {
+    invariant tops.size <= last and cost.steps() <= 2 * last + 1
     invariant first <= last and (first < scores.size or first == last)
     invariant every at in first..min(last + 1, scores.size) { scores[at] == scores[first] }
     invariant first == 0 or first == scores.size or scores[first - 1] != scores[first]

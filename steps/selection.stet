@@ -7,6 +7,9 @@ pub data Candidate { top: Top, position: Size, prominence: F64 }
 
 // The candidates come in from left to right, and those that are kept stay in that order.
 pub fn select(all: [Candidate], min_prominence: F64, min_distance: Int) -> List<Candidate> {
+  proved require is_left_to_right(all)
+  claim is_selection(result, all, min_prominence, min_distance)
+
   // Only a peak that's at least as prominent can crowd another out, so applying the threshold
   // first gives the same answer as applying it last, with less to sort.
   prominent = all.filter(candidate => candidate.prominence >= min_prominence)
@@ -17,17 +20,78 @@ pub fn select(all: [Candidate], min_prominence: F64, min_distance: Int) -> List<
 // place crowd out its neighbors. At most two kept peaks are near any other, so apart from the sort
 // this is linear.
 fn spaced(candidates: [Candidate], min_distance: Int) -> List<Candidate> {
+  proved require is_left_to_right(candidates)
+    and every each in candidates { not each.prominence.is_nan() }
+  claim is_left_to_right(result) and are_apart(result, min_distance)
+  claim every each in result { has(candidates, each) }
+  claim every each in candidates {
+    has(result, each) or is_crowded_out(each, result, min_distance)
+  }
+
+  order = ranking(candidates)
+  var is_kept = List.filled(candidates.size, true)
+  for done, k in order {
+    invariant is_kept.size == candidates.size
+    invariant every winner in order[..done] {
+      if is_kept[winner] {
+        every j in 0..candidates.size {
+          if j != winner and is_near(candidates[j], candidates[winner], min_distance) {
+            not is_kept[j]
+          }
+        }
+      }
+    }
+
+    invariant every j in 0..candidates.size {
+      is_kept[j] or any winner in order[..done] {
+        is_kept[winner] and crowds(candidates[winner], candidates[j], min_distance)
+      }
+    }
+
+    if is_kept[k] { crowd_out(candidates, k, min_distance, edit is_kept) }
+  }
+
+  marked(candidates, is_kept)
+}
+
+// Returns the candidates' indexes from the most prominent down.
+fn ranking(candidates: [Candidate]) -> List<Int> {
+  proved require is_left_to_right(candidates)
+    and every each in candidates { not each.prominence.is_nan() }
+  claim every k in result { 0 <= k < candidates.size }
+  claim every k in 0..candidates.size { result.has(k) }
+  claim every j in 0..result.size {
+    every i in 0..j { outranks(candidates[result[i]], candidates[result[j]]) }
+  }
+
   // The sort is stable, so ties go to the earlier peak.
   var order = List.filled_by(candidates.size, k => k)
   order.sort_by(k => -candidates[k].prominence)
+  order
+}
 
-  var is_kept = List.filled(candidates.size, true)
-  for k in order {
-    if is_kept[k] { crowd_out(candidates, k, min_distance, edit is_kept) }
+fn marked(candidates: [Candidate], is_kept: [Bool]) -> List<Candidate> {
+  proved require is_left_to_right(candidates) and is_kept.size == candidates.size
+  claim is_left_to_right(result)
+  claim every each in result {
+    any k in 0..candidates.size { is_kept[k] and identical(each, candidates[k]) }
+  }
+
+  claim every k in 0..candidates.size {
+    if is_kept[k] { has(result, candidates[k]) }
   }
 
   var kept = List<Candidate>()
   for k, candidate in candidates {
+    invariant is_left_to_right(kept)
+    invariant every each in kept {
+      any i in 0..k { is_kept[i] and identical(each, candidates[i]) }
+    }
+
+    invariant every i in 0..k {
+      if is_kept[i] { has(kept, candidates[i]) }
+    }
+
     if is_kept[k] { kept.push(candidate) }
   }
 
@@ -35,6 +99,15 @@ fn spaced(candidates: [Candidate], min_distance: Int) -> List<Candidate> {
 }
 
 fn crowd_out(candidates: [Candidate], winner: Size, min_distance: Int, edit is_kept: [Bool]) {
+  proved require is_left_to_right(candidates)
+    and winner < candidates.size
+    and is_kept.size == candidates.size
+  claim every k in 0..candidates.size {
+    is_kept[k]
+      == ((old is_kept)[k]
+        and (k == winner or not is_near(candidates[k], candidates[winner], min_distance)))
+  }
+
   position = candidates[winner].position
   for k in reverse 0..winner {
     if position - candidates[k].position >= min_distance { break }
@@ -45,4 +118,55 @@ fn crowd_out(candidates: [Candidate], winner: Size, min_distance: Int, edit is_k
     if candidates[k].position - position >= min_distance { break }
     is_kept[k] = false
   }
+}
+
+// The claims above are written in these terms.
+
+// Whether `kept` is what the spec asks for, given all the candidates.
+pub spec fn is_selection(
+  kept: [Candidate],
+  all: [Candidate],
+  min_prominence: F64,
+  min_distance: Int,
+) -> Bool {
+  is_left_to_right(kept)
+    and are_apart(kept, min_distance)
+    and (every each in kept { has(all, each) and each.prominence >= min_prominence })
+    and every each in all {
+      if each.prominence >= min_prominence {
+        has(kept, each) or is_crowded_out(each, kept, min_distance)
+      }
+    }
+}
+
+pub spec fn is_left_to_right(candidates: [Candidate]) -> Bool {
+  every j in 0..candidates.size {
+    every i in 0..j { candidates[i].position < candidates[j].position }
+  }
+}
+
+spec fn are_apart(candidates: [Candidate], min_distance: Int) -> Bool {
+  every j in 0..candidates.size {
+    every i in 0..j { not is_near(candidates[i], candidates[j], min_distance) }
+  }
+}
+
+spec fn is_crowded_out(loser: Candidate, kept: [Candidate], min_distance: Int) -> Bool {
+  any winner in kept { crowds(winner, loser, min_distance) }
+}
+
+spec fn crowds(winner: Candidate, loser: Candidate, min_distance: Int) -> Bool {
+  outranks(winner, loser) and is_near(winner, loser, min_distance)
+}
+
+spec fn outranks(a: Candidate, b: Candidate) -> Bool {
+  a.prominence > b.prominence or (a.prominence == b.prominence and a.position < b.position)
+}
+
+spec fn is_near(a: Candidate, b: Candidate, min_distance: Int) -> Bool {
+  a.position - b.position < min_distance and b.position - a.position < min_distance
+}
+
+spec fn has(candidates: [Candidate], candidate: Candidate) -> Bool {
+  any each in candidates { identical(each, candidate) }
 }

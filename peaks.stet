@@ -3,7 +3,10 @@
 pub module
 
 import cost
-import ./rules { are_finite, differences_fit, is_top, slow_prominence }
+import ./rules {
+  are_finite, differences_fit, is_positive, is_top, slow_prominence, slow_reach_left,
+  slow_reach_right,
+}
 import ./steps/prominence
 import ./steps/selection { Candidate }
 import ./steps/tops
@@ -97,7 +100,8 @@ pub fn ranked(peaks: [Peak]) -> List<Peak> {
 }
 
 fn candidates(scores: [F64], ends: Ends) -> List<Candidate> {
-  proved require are_finite(scores)
+  proved require are_finite(scores) and differences_fit(scores)
+  claim every each in result { is_positive(each.prominence) }
   claim every each in result {
     is_top(scores, each.top.first, each.top.last, ends)
       and each.position == (each.top.first + each.top.last) / 2
@@ -121,6 +125,10 @@ fn candidates(scores: [F64], ends: Ends) -> List<Candidate> {
   found = tops.find(scores, ends)
   positions = found.map(top => top.middle())
   prominences = prominence.measure(scores, positions, ends)
+  prove every k, top in found { is_positive(prominences[k]) } by {
+    rules.tops_are_prominent(scores, top.first, top.last, positions[k], ends)
+  }
+
   List.filled_by(found.size, k => Candidate {
     top: found[k],
     position: positions[k],
@@ -129,6 +137,14 @@ fn candidates(scores: [F64], ends: Ends) -> List<Candidate> {
 }
 
 fn with_widths(scores: [F64], chosen: [Candidate]) -> List<Peak> {
+  proved require are_finite(scores) and selection.is_left_to_right(chosen)
+  proved require every each in chosen {
+    each.position < scores.size and is_positive(each.prominence)
+  }
+
+  claim result.size == chosen.size
+  claim every k, each in chosen { identical(result[k], measured(scores, each)) }
+
   positions = chosen.map(candidate => candidate.position)
   reaches = width.measure(scores, positions, chosen.map(candidate => candidate.prominence))
   List.filled_by(chosen.size, k => Peak {
@@ -140,6 +156,24 @@ fn with_widths(scores: [F64], chosen: [Candidate]) -> List<Peak> {
     left_edge: F64(positions[k]) - reaches[k].left,
     right_edge: F64(positions[k]) + reaches[k].right,
   })
+}
+
+// A peak's measurements depend on the scores alone, and not on which other peaks were kept.
+spec fn measured(scores: [F64], candidate: Candidate) -> Peak {
+  require candidate.position < scores.size <= 1 << 56
+
+  Candidate { top, position, prominence: rise } = candidate
+  left = slow_reach_left(scores, position, rise, position)
+  right = slow_reach_right(scores, position, rise, position)
+  Peak {
+    position,
+    first: top.first,
+    last: top.last,
+    prominence: rise,
+    width: left + right,
+    left_edge: F64(position) - left,
+    right_edge: F64(position) + right,
+  }
 }
 
 fn check_scores(scores: [F64]) fails Problem {

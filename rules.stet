@@ -1,6 +1,8 @@
 // Says what a peak and its measurements are, in the slow and obvious way. The claims are written in
 // these terms. None of this is compiled, and it calls none of the code that it judges.
 
+part proofs/rules
+
 import ./steps/tops { Ends }
 
 pub spec fn are_finite(scores: [F64]) -> Bool {
@@ -72,3 +74,28 @@ pub spec fn are_ascending(positions: [Size], size: Int) -> Bool {
     positions[j] < size and every i in 0..j { positions[i] < positions[j] }
   }
 }
+
+// How far it is from a peak to the place on its left where it has fallen by half its prominence, or
+// else to the end. The walk has got as far as `at`.
+pub spec fn slow_reach_left(scores: [F64], peak: Int, prominence: F64, at: Int) -> F64 {
+  require 0 <= at <= peak < scores.size <= 1 << 56
+
+  if at == 0 { return F64(peak) }
+  here = (scores[peak] - scores[at]) / prominence
+  next = (scores[peak] - scores[at - 1]) / prominence
+  if next >= 0.5 { return F64(peak - at) + (0.5 - here) / (next - here) }
+  slow_reach_left(scores, peak, prominence, at - 1)
+}
+
+pub spec fn slow_reach_right(scores: [F64], peak: Int, prominence: F64, at: Int) -> F64 {
+  require 0 <= peak <= at < scores.size <= 1 << 56
+  decreases scores.size - at
+
+  if at == scores.size - 1 { return F64(at - peak) }
+  here = (scores[peak] - scores[at]) / prominence
+  next = (scores[peak] - scores[at + 1]) / prominence
+  if next >= 0.5 { return F64(at - peak) + (0.5 - here) / (next - here) }
+  slow_reach_right(scores, peak, prominence, at + 1)
+}
+
+pub spec fn is_positive(prominence: F64) -> Bool { prominence.is_finite() and prominence > 0.0 }

@@ -4,8 +4,8 @@ import ../rules { are_ascending }
 
 // Where some positions are once their sequence is reversed. Ascending positions stay ascending.
 pub fn positions(originals: [Size], size: Size) -> List<Size> {
-  claim result.size == originals.size
-  claim if are_ascending(originals, size) { are_ascending(result, size) }
+  proved require are_ascending(originals, size)
+  claim result.size == originals.size and are_ascending(result, size)
   claim every k in 0..originals.size { result[originals.size - 1 - k] == size - 1 - originals[k] }
 
   List.filled_by(originals.size, k => Size(size - 1 - originals[originals.size - 1 - k]))

@@ -1,5 +1,6 @@
 // Measures how far each peak extends on either side, halfway down its prominence.
 
+import ../rules { are_ascending, are_finite, is_positive, slow_reach_left, slow_reach_right }
 import ./mirror
 
 // Distances from a peak's position, in items.
@@ -7,9 +8,24 @@ pub data Reach { left: F64, right: F64 }
 
 // Returns the reach of the peak at each of the positions, which have to be in ascending order.
 pub fn measure(scores: [F64], positions: [Size], prominences: [F64]) -> List<Reach> {
+  proved require are_finite(scores) and are_ascending(positions, scores.size)
+  proved require prominences.size == positions.size
+    and every each in prominences { is_positive(each) }
+  claim result.size == positions.size
+  claim every k, at in positions {
+    identical(result[k].left, slow_reach_left(scores, at, prominences[k], at))
+      and identical(result[k].right, slow_reach_right(scores, at, prominences[k], at))
+  }
+
   left = reaches_left(scores, positions, prominences)
   mirrored = mirror.positions(positions, scores.size)
   right = reaches_left(scores.reversed(), mirrored, prominences.reversed())
+  prove every k, at in positions {
+    identical(right[positions.size - 1 - k], slow_reach_right(scores, at, prominences[k], at))
+  } by {
+    mirrored_reach(scores, at, prominences[k], at)
+  }
+
   List.filled_by(positions.size, k => Reach { left: left[k], right: right[positions.size - 1 - k] })
 }
 
@@ -21,29 +37,98 @@ fn depth(score: F64, height: F64, prominence: F64) -> F64 { (height - score) / p
 // `lows` lists the items that are lower than all that came after them. The nearest item that's
 // halfway down has to be one of those, and their scores rise, so a binary search finds it.
 fn reaches_left(scores: [F64], starts: [Size], prominences: [F64]) -> List<F64> {
+  proved require are_finite(scores) and are_ascending(starts, scores.size)
+  proved require prominences.size == starts.size and every each in prominences { is_positive(each) }
+  claim result.size == starts.size
+  claim every k, at in starts {
+    identical(result[k], slow_reach_left(scores, at, prominences[k], at))
+  }
+
   var reaches = List<F64>(), lows = List<Size>()
   for at, height in scores {
+    invariant reaches.size <= starts.size
+      and (reaches.size == starts.size or at <= starts[reaches.size])
+    invariant every k, reach in reaches {
+      identical(reach, slow_reach_left(scores, starts[k], prominences[k], starts[k]))
+    }
+
+    invariant are_rising(lows, scores, at)
+    invariant every passed in 0..at { is_undercut(passed, lows, scores) }
+
     if reaches.size == starts.size { break }
 
-    while lows.last() is some(low) and scores[low] >= height { _ = lows.pop() }
-    lows.push(at)
+    while lows.last() is some(low) and scores[low] >= height {
+      invariant are_rising(lows, scores, at)
+      invariant every passed in 0..at {
+        scores[passed] >= height or is_undercut(passed, lows, scores)
+      }
 
+      _ = lows.pop()
+    }
+
+    lows.push(at)
     if at == starts[reaches.size] {
-      prominence = prominences[reaches.size]
-      count = lows.partition_point(low => depth(scores[low], height, prominence) >= 0.5)
-      reaches.push(
-        if count == 0 { F64(at) } else { reach_to(scores, at, prominence, lows[count - 1]) }
-      )
+      reaches.push(reach_left(scores, at, prominences[reaches.size], lows))
     }
   }
 
   reaches
 }
 
-// The distance from a peak to where the line from `outer` to the next item is halfway down.
-fn reach_to(scores: [F64], peak: Size, prominence: F64, outer: Size) -> F64 {
-  inner = outer + 1
-  inner_depth = depth(scores[inner], scores[peak], prominence)
-  outer_depth = depth(scores[outer], scores[peak], prominence)
+fn reach_left(scores: [F64], peak: Size, prominence: F64, lows: [Size]) -> F64 {
+  proved require are_finite(scores) and peak < scores.size and is_positive(prominence)
+  proved require are_rising(lows, scores, peak + 1)
+  proved require every passed in 0..=peak { is_undercut(passed, lows, scores) }
+  claim identical(result, slow_reach_left(scores, peak, prominence, peak))
+
+  height = scores[peak]
+  count = lows.partition_point(low => depth(scores[low], height, prominence) >= 0.5)
+  inner = if count == 0 { 0 } else { lows[count - 1] + 1 }
+  prove every at in inner..=peak { not (depth(scores[at], height, prominence) >= 0.5) } by {
+    prove count < lows.size and scores[lows[count]] <= scores[at]
+  }
+
+  prove not (depth(height, height, prominence) >= 0.5)
+  proof passes_over(scores, peak, prominence, inner, peak)
+  if inner == 0 { return F64(peak) }
+
+  // The edge is on the straight line between the last item above halfway and the next one out.
+  inner_depth = depth(scores[inner], height, prominence)
+  outer_depth = depth(scores[inner - 1], height, prominence)
   F64(peak - inner) + (0.5 - inner_depth) / (outer_depth - inner_depth)
+}
+
+// Whether these are positions before `end`, from left to right, whose scores rise.
+spec fn are_rising(lows: [Size], scores: [F64], end: Int) -> Bool {
+  end <= scores.size and are_ascending(lows, end) and every j in 0..lows.size {
+    every i in 0..j { scores[lows[i]] < scores[lows[j]] }
+  }
+}
+
+// Whether one of the lows, at this position or a later one, is at least as low as its score.
+spec fn is_undercut(at: Int, lows: [Size], scores: [F64]) -> Bool {
+  any low in lows { 0 <= at <= low < scores.size and scores[low] <= scores[at] }
+}
+
+// The slow walk doesn't stop while it's above halfway.
+proof fn passes_over(scores: [F64], peak: Int, prominence: F64, inner: Int, from: Int) {
+  require 0 <= inner <= from <= peak < scores.size <= 1 << 56
+  require every at in inner..from { not ((scores[peak] - scores[at]) / prominence >= 0.5) }
+  claim identical(
+    slow_reach_left(scores, peak, prominence, from),
+    slow_reach_left(scores, peak, prominence, inner),
+  )
+
+  if inner < from { passes_over(scores, peak, prominence, inner, from - 1) }
+}
+
+proof fn mirrored_reach(scores: [F64], peak: Int, prominence: F64, at: Int) {
+  require 0 <= peak <= at < scores.size <= 1 << 56
+  decreases scores.size - at
+  claim identical(
+    slow_reach_left(scores.reversed(), scores.size - 1 - peak, prominence, scores.size - 1 - at),
+    slow_reach_right(scores, peak, prominence, at),
+  )
+
+  if at + 1 < scores.size { mirrored_reach(scores, peak, prominence, at + 1) }
 }

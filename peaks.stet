@@ -87,6 +87,32 @@ pub fn find_in_scores(scores: [F64], options: Options = Options {}) -> List<Peak
 
   claim if fails :range_too_wide { are_finite(scores) and not differences_fit(scores) }
 
+  // What's returned is real, correctly measured, prominent enough and far enough apart.
+  claim if succeeds {
+    every peak in result {
+      is_true_peak(peak, scores, options.ends) and peak.prominence >= options.min_prominence
+    }
+  }
+
+  claim if succeeds {
+    every j in 0..result.size {
+      every i in 0..j {
+        result[j].position - result[i].position >= max(options.min_distance, 1)
+      }
+    }
+  }
+
+  // Nothing else is left out, unless it's near a better peak that's returned.
+  claim if succeeds {
+    every last in 0..scores.size {
+      every first in 0..=last {
+        if is_top(scores, first, last, options.ends) {
+          is_accounted_for(first, last, result, scores, options)
+        }
+      }
+    }
+  }
+
   if options.min_prominence.is_nan() { fail :threshold_is_nan }
   check_scores(scores)
 
@@ -96,6 +122,14 @@ pub fn find_in_scores(scores: [F64], options: Options = Options {}) -> List<Peak
 
 // Returns the peaks from the most prominent down, in the order that settles crowded ones.
 pub fn ranked(peaks: [Peak]) -> List<Peak> {
+  claim is_permutation(result, peaks)
+  claim if every peak in peaks { not peak.prominence.is_nan() } {
+    result.sorted(
+      (a, b) => a.prominence > b.prominence
+        or (a.prominence == b.prominence and a.position < b.position)
+    )
+  }
+
   peaks.sorted_by(peak => (-peak.prominence, peak.position))
 }
 
@@ -156,6 +190,43 @@ fn with_widths(scores: [F64], chosen: [Candidate]) -> List<Peak> {
     left_edge: F64(positions[k]) - reaches[k].left,
     right_edge: F64(positions[k]) + reaches[k].right,
   })
+}
+
+spec fn is_true_peak(peak: Peak, scores: [F64], ends: Ends) -> Bool {
+  require scores.size <= 1 << 56
+
+  at = peak.position
+  if not is_top(scores, peak.first, peak.last, ends) or at != (peak.first + peak.last) / 2 {
+    return false
+  }
+
+  left = slow_reach_left(scores, at, peak.prominence, at)
+  right = slow_reach_right(scores, at, peak.prominence, at)
+  peak.prominence == slow_prominence(scores, at, ends)
+    and is_positive(peak.prominence)
+    and identical(peak.left_edge, F64(at) - left)
+    and identical(peak.right_edge, F64(at) + right)
+    and identical(peak.width, left + right)
+}
+
+// Whether a top was found, is under the threshold, or is too near a found peak that outranks it.
+spec fn is_accounted_for(
+  first: Int,
+  last: Int,
+  found: [Peak],
+  scores: [F64],
+  options: Options,
+) -> Bool {
+  require 0 <= first <= last < scores.size
+
+  at = (first + last) / 2
+  rise = slow_prominence(scores, at, options.ends)
+  rise < options.min_prominence
+    or (any peak in found { peak.first == first and peak.last == last })
+    or any peak in found {
+      -options.min_distance < peak.position - at < options.min_distance
+        and (peak.prominence > rise or (peak.prominence == rise and peak.position < at))
+    }
 }
 
 // A peak's measurements depend on the scores alone, and not on which other peaks were kept.

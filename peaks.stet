@@ -2,6 +2,8 @@
 
 pub module
 
+part proofs/peaks
+
 import cost
 import ./rules {
   are_finite, differences_fit, is_positive, is_top, slow_prominence, slow_reach_left,

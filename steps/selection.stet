@@ -1,5 +1,7 @@
 // Decides which peaks to keep.
 
+part proofs/selection
+
 import ./tops { Top }
 
 // A peak whose width hasn't been measured yet, since it may still be left out.

@@ -81,6 +81,10 @@ pub fn find_valleys<T, E>(
 
 // The same as find, for a sequence that's already a list of scores.
 pub fn find_in_scores(scores: [F64], options: Options = Options {}) -> List<Peak> fails Problem {
+  claim never panics
+  claim terminates
+
+  // It fails exactly when the input is bad, and says how.
   claim (fails :threshold_is_nan) == options.min_prominence.is_nan()
   claim if succeeds { are_finite(scores) and differences_fit(scores) }
   claim if fails :not_finite(at) {

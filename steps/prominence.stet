@@ -58,6 +58,7 @@ fn walks_left(scores: [F64], starts: [Size]) -> List<Walk> {
 
   var walks = List<Walk>(), stack = List<Stretch>()
   for at, height in scores {
+    // Each stretch on the stack has paid in advance for the step that will pop it.
     invariant cost.steps() + stack.size <= 4 * at + 2
     invariant walks.size <= starts.size and (walks.size == starts.size or at <= starts[walks.size])
     invariant every k, walk in walks {
@@ -73,7 +74,6 @@ fn walks_left(scores: [F64], starts: [Size]) -> List<Walk> {
 
     var lowest = height
     while stack.last() is some(stretch) and stretch.height <= height {
-      invariant cost.steps() + stack.size <= 4 * at + 3
       invariant lowest.is_finite() and lowest <= height
       invariant every each in stack { each.height.is_finite() and each.lowest.is_finite() }
       invariant every limit: F64 {

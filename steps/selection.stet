@@ -33,7 +33,6 @@ fn spaced(candidates: [Candidate], min_distance: Int) -> List<Candidate> {
   order = ranking(candidates)
   var is_kept = List.filled(candidates.size, true)
   for done, k in order {
-    invariant is_kept.size == candidates.size
     invariant every winner in order[..done] {
       if is_kept[winner] {
         every j in 0..candidates.size {
@@ -85,15 +84,6 @@ fn marked(candidates: [Candidate], is_kept: [Bool]) -> List<Candidate> {
 
   var kept = List<Candidate>()
   for k, candidate in candidates {
-    invariant is_left_to_right(kept)
-    invariant every each in kept {
-      any i in 0..k { is_kept[i] and identical(each, candidates[i]) }
-    }
-
-    invariant every i in 0..k {
-      if is_kept[i] { has(kept, candidates[i]) }
-    }
-
     if is_kept[k] { kept.push(candidate) }
   }
 

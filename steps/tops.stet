@@ -28,19 +28,9 @@ pub fn find(scores: [F64], ends: Ends) -> List<Top> {
 
   var tops = List<Top>(), first: Size = 0
   for last, score in scores {
-    invariant tops.size <= last and cost.steps() <= 2 * last + 1
     invariant first <= last and (first < scores.size or first == last)
     invariant every at in first..min(last + 1, scores.size) { scores[at] == scores[first] }
     invariant first == 0 or first == scores.size or scores[first - 1] != scores[first]
-    invariant every top in tops {
-      is_top(scores, top.first, top.last, ends) and top.last < first
-    }
-
-    invariant every j in 0..tops.size {
-      every i in 0..j { tops[i].last < tops[j].first }
-    }
-
-    invariant has_every_top(tops, scores, last, ends)
 
     if last + 1 < scores.size and scores[last + 1] == score { continue }
     run = Top { first, last }

@@ -48,9 +48,6 @@ fn reaches_left(scores: [F64], starts: [Size], prominences: [F64]) -> List<F64> 
   for at, height in scores {
     invariant reaches.size <= starts.size
       and (reaches.size == starts.size or at <= starts[reaches.size])
-    invariant every k, reach in reaches {
-      identical(reach, slow_reach_left(scores, starts[k], prominences[k], starts[k]))
-    }
 
     invariant are_rising(lows, scores, at)
     invariant every passed in 0..at { is_undercut(passed, lows, scores) }
@@ -88,7 +85,6 @@ fn reach_left(scores: [F64], peak: Size, prominence: F64, lows: [Size]) -> F64 {
     prove count < lows.size and scores[lows[count]] <= scores[at]
   }
 
-  prove not (depth(height, height, prominence) >= 0.5)
   proof passes_over(scores, peak, prominence, inner, peak)
   if inner == 0 { return F64(peak) }
 

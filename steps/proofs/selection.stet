@@ -14,6 +14,8 @@ pub proof fn higher_threshold_filters(
   claim identical(few, many.filter(each => each.prominence >= high))
 
   survivors = many.filter(each => each.prominence >= high)
+
+  // The two lists have the same members, and both go from left to right, so they're equal.
   prove every each in few { has(survivors, each) } by {
     same_fate(each, all, many, few, low, high, min_distance)
   }

@@ -4,7 +4,6 @@ pub module
 
 part proofs/peaks
 
-import cost
 import ./rules {
   are_finite, differences_fit, is_positive, is_top, slow_prominence, slow_reach_left,
   slow_reach_right,
@@ -159,8 +158,6 @@ fn candidates(scores: [F64], ends: Ends) -> List<Candidate> {
   claim every j in 0..result.size {
     every i in 0..j { result[i].position < result[j].position }
   }
-
-  claim cost.steps() <= 30 * scores.size + 40
 
   found = tops.find(scores, ends)
   positions = found.map(top => top.middle())

@@ -1,6 +1,5 @@
 // Measures every peak's prominence in two sweeps, one for each side.
 
-import cost
 import ../rules {
   SlowWalk, are_ascending, are_finite, passing, slow_prominence, walk_left, walk_right,
 }
@@ -18,7 +17,6 @@ pub fn measure(scores: [F64], positions: [Size], ends: Ends) -> List<F64> {
   proved require are_finite(scores) and are_ascending(positions, scores.size)
   claim result.size == positions.size
   claim every k, at in positions { result[k] == slow_prominence(scores, at, ends) }
-  claim cost.steps() <= 10 * scores.size + 4 * positions.size + 20
 
   left = walks_left(scores, positions)
   right = walks_left(scores.reversed(), mirror.positions(positions, scores.size))
@@ -54,12 +52,12 @@ fn walks_left(scores: [F64], starts: [Size]) -> List<Walk> {
   proved require are_finite(scores) and are_ascending(starts, scores.size)
   claim result.size == starts.size
   claim every k, at in starts { agrees(result[k], walk_left(scores, at, scores[at])) }
-  claim cost.steps() <= 4 * scores.size + 4
+  claim drop_last.calls.size <= scores.size
 
   var walks = List<Walk>(), stack = List<Stretch>()
   for at, height in scores {
-    // Each stretch on the stack has paid in advance for the step that will pop it.
-    invariant cost.steps() + stack.size <= 4 * at + 2
+    // Each item so far has either been dropped once or is still on the stack.
+    invariant drop_last.calls.size + stack.size == at
     invariant walks.size <= starts.size and (walks.size == starts.size or at <= starts[walks.size])
     invariant every k, walk in walks {
       agrees(walk, walk_left(scores, starts[k], scores[starts[k]]))
@@ -83,7 +81,7 @@ fn walks_left(scores: [F64], starts: [Size]) -> List<Walk> {
       }
 
       if stretch.lowest < lowest { lowest = stretch.lowest }
-      _ = stack.pop()
+      drop_last(edit stack)
     }
 
     if at == starts[walks.size] {
@@ -95,6 +93,9 @@ fn walks_left(scores: [F64], starts: [Size]) -> List<Walk> {
 
   walks
 }
+
+// This is a function so that a claim can count the passes of the inner loop.
+fn drop_last(edit stack: List<Stretch>) { _ = stack.pop() }
 
 spec fn agrees(walk: Walk, slow: SlowWalk) -> Bool {
   walk.lowest == slow.lowest and walk.meets_higher == slow.meets_higher

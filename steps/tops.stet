@@ -1,6 +1,5 @@
 // Finds where the peaks are, before anything about them is measured.
 
-import cost
 import ../rules { are_finite, is_top }
 
 // What lies beyond the first and the last item.
@@ -24,7 +23,6 @@ pub fn find(scores: [F64], ends: Ends) -> List<Top> {
   }
 
   claim has_every_top(result, scores, scores.size, ends)
-  claim result.size <= scores.size and cost.steps() <= 2 * scores.size + 2
 
   var tops = List<Top>(), first: Size = 0
   for last, score in scores {

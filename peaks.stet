@@ -282,10 +282,3 @@ fn check_scores(scores: [F64]) fails Problem {
     difference_fits(a, b, lowest, highest)
   }
 }
-
-proof fn difference_fits(a: F64, b: F64, lowest: F64, highest: F64) {
-  require lowest <= b <= a <= highest, (highest - lowest).is_finite()
-  claim (a - b).is_finite()
-
-  prove 0.0 <= a - b <= highest - b <= highest - lowest
-}

@@ -1,4 +1,4 @@
-// The rules that compare one call with another.
+// The rule that compares two thresholds, and the lemmas that peaks.stet uses.
 part of peaks
 
 pub proof fn raising_the_threshold_only_removes_peaks(
@@ -63,4 +63,11 @@ proof fn measuring_commutes_with_filtering(
       threshold,
     )
   }
+}
+
+proof fn difference_fits(a: F64, b: F64, lowest: F64, highest: F64) {
+  require lowest <= b <= a <= highest, (highest - lowest).is_finite()
+  claim (a - b).is_finite()
+
+  prove 0.0 <= a - b <= highest - b <= highest - lowest
 }

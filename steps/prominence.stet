@@ -1,5 +1,7 @@
 // Measures every peak's prominence in two sweeps, one for each side.
 
+part proofs/prominence
+
 import ../rules {
   SlowWalk, are_ascending, are_finite, passing, slow_prominence, walk_left, walk_right,
 }
@@ -106,14 +108,4 @@ spec fn walk_over(stack: [Stretch], height: F64) -> SlowWalk {
   stretch = stack.last() else return SlowWalk { lowest: height, meets_higher: false }
   if stretch.height > height { return SlowWalk { lowest: height, meets_higher: true } }
   passing(stretch.lowest, walk_over(stack[..stack.size - 1], height))
-}
-
-proof fn mirrored_walk(scores: [F64], at: Int, height: F64) {
-  decreases scores.size - at
-  claim identical(
-    walk_left(scores.reversed(), scores.size - 1 - at, height),
-    walk_right(scores, at, height),
-  )
-
-  if 0 <= at < scores.size { mirrored_walk(scores, at + 1, height) }
 }

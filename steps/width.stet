@@ -1,5 +1,7 @@
 // Measures how far each peak extends on either side, halfway down its prominence.
 
+part proofs/width
+
 import ../rules { are_ascending, are_finite, is_positive, slow_reach_left, slow_reach_right }
 import ./mirror
 
@@ -104,27 +106,4 @@ spec fn are_rising(lows: [Size], scores: [F64], end: Int) -> Bool {
 // Whether one of the lows, at this position or a later one, is at least as low as its score.
 spec fn is_undercut(at: Int, lows: [Size], scores: [F64]) -> Bool {
   any low in lows { 0 <= at <= low < scores.size and scores[low] <= scores[at] }
-}
-
-// The slow walk doesn't stop while it's above halfway.
-proof fn passes_over(scores: [F64], peak: Int, prominence: F64, inner: Int, from: Int) {
-  require 0 <= inner <= from <= peak < scores.size <= 1 << 56
-  require every at in inner..from { not ((scores[peak] - scores[at]) / prominence >= 0.5) }
-  claim identical(
-    slow_reach_left(scores, peak, prominence, from),
-    slow_reach_left(scores, peak, prominence, inner),
-  )
-
-  if inner < from { passes_over(scores, peak, prominence, inner, from - 1) }
-}
-
-proof fn mirrored_reach(scores: [F64], peak: Int, prominence: F64, at: Int) {
-  require 0 <= peak <= at < scores.size <= 1 << 56
-  decreases scores.size - at
-  claim identical(
-    slow_reach_left(scores.reversed(), scores.size - 1 - peak, prominence, scores.size - 1 - at),
-    slow_reach_right(scores, peak, prominence, at),
-  )
-
-  if at + 1 < scores.size { mirrored_reach(scores, peak, prominence, at + 1) }
 }

@@ -12,3 +12,10 @@
 5. Valleys are exactly the peaks of the negated scores.
 6. Finding all the prominences takes linear time, whatever the shape of the data.
 7. A bad score is reported, and never turns into a wrong peak or a measurement that isn't a number.
+
+## Other rules that a user would notice
+- A `min_distance` of 1 or less, even a negative one, asks for no spacing. A negative `min_prominence` keeps every peak.
+- Spacing is measured between positions, so two wide flat tops can be closer than `min_distance` at their rims.
+- A peak that's left out still shapes the prominence and width of the others.
+- 0.0 and -0.0 are the same score. So are two integers above 2^53 that round to the same F64.
+- If several things are wrong, the scoring function's failure comes first, then a NaN threshold, then a bad score, and then the range.

@@ -1,3 +1,82 @@
 # peaks
+Finds the peaks and valleys of any sequence that you can score, such as the lines in a spectrum or the summits of a route. Each comes with its position, its width and its *prominence*, which is how far it rises above the highest saddle that leads to higher ground.
 
-Finds peaks and valleys in any scored sequence. SPEC.md says what it has to do.
+Add it to your project with `stet add PATH/TO/THIS/FOLDER lab/peaks`, where `lab` is any scope that you like.
+
+```stet
+import lab/peaks { Options }
+
+data Reading { nm: Int, intensity: F64 }
+
+fn main() {
+  intensities = [0.0, 4.0, 4.0, 4.0, 0.0, 1.0, 0.0, 8.0, 6.0, 2.0, 0.0]
+  spectrum = List.filled_by(intensities.size, k => Reading { nm: 580 + k, intensity: intensities[k] })
+
+  options = Options { min_prominence: 2.0, min_distance: 3 }
+  lines = peaks.find(spectrum, reading => reading.intensity, options)
+  for line in peaks.ranked(lines) {
+    Console.print("{spectrum[line.position].nm} nm: prominence {line.prominence}, width {line.width}")
+  }
+}
+```
+```text
+587 nm: prominence 8, width 2
+582 nm: prominence 4, width 3
+```
+demo/main.stet does the same for a bicycle route.
+
+| Call | What it returns |
+|-|-|
+| `find(items, score, options)` | The peaks, from left to right. `score` gives an F64, and is called once for each item. |
+| `find_valleys(items, score, options)` | The peaks of the negated scores. A valley's prominence is its depth. |
+| `find_in_scores(scores, options)` | The same as `find`, for a list of F64, without copying it first. |
+| `ranked(found)` | The peaks from the most prominent down. A tie goes to the earlier one. |
+
+| Option | Default | Meaning |
+|-|-|-|
+| `min_prominence` | 0 | Less prominent peaks are left out. |
+| `min_distance` | 0 | Any two positions differ by at least this many items. Peaks claim their places in the order of `ranked`, and one that loses its place crowds out no other. |
+| `ends` | `:cut_off` | What lies beyond the ends. See below. |
+
+| A Peak's field | Meaning |
+|-|-|
+| `position` | The index of its item. A flat top is one peak, at its middle, rounded down. |
+| `first`, `last` | The first and last indexes of its top. |
+| `prominence` | Always above 0. An equally high peak isn't higher ground. |
+| `left_edge`, `right_edge` | The nearest places where it has fallen by half its prominence, with the scores joined by straight lines. If the sequence ends first, that end is the edge. |
+| `width` | The distance between the edges, in items. |
+
+## The ends and the highest peak
+| `ends` | Use it for | Can an end be a peak? | A side with no higher ground | The highest peak is measured from |
+|-|-|-|-|-|
+| `:cut_off` | A window on something longer, such as a spectrum | No | Its lowest score counts as a saddle, since the ground may rise out of sight | The higher of its two sides' lowest scores |
+| `:complete` | A whole, such as a route | Yes | It has no saddle | The lowest score of all |
+
+In `0 10 2 5 4`, the prominences are 8 and 1 if it was cut off, and 10 and 3 if it's complete. An empty or level sequence has no peaks.
+
+## Bad input
+Nothing is skipped silently. A search fails with a `Problem`, or with your scoring function's own failure.
+- `:not_finite(position)` names the first score that's NaN or infinite. Fill or cut out the gaps in your data first.
+- `:range_too_wide` means that the highest score minus the lowest overflows an F64.
+- `:threshold_is_nan` means that `min_prominence` is NaN.
+
+## Speed
+Peaks and prominences take linear time. Spacing adds a sort of the peaks that meet the threshold, and each peak that's returned adds two binary searches for its width. In bench/main.stet, ten million scores took 0.2 s for smooth waves, about 1 s for noise and 2.3 s for the worst shape, with under 700 MB of memory.
+
+## What's proved
+These hold for every list of scores and all options. rules.stet defines the slow way, in floating point.
+- Everything that's returned is a real peak, returned once, in order, and at least as prominent as you asked.
+- Its prominence and edges are what a walk outward from it gives, an item at a time, and its prominence is finite and above 0.
+- Returned peaks are at least `min_distance` apart. A peak is missing only if it's under the threshold, or too near a returned peak that outranks it.
+- Raising the threshold only removes the peaks that fall under it, with or without spacing. The rest stay the same to the last bit.
+- Valleys are exactly the peaks of the negated scores. This, and that `find` gives what `find_in_scores` does, are proved for one sample type of item.
+- `ranked` returns the same peaks, in the order described.
+- `find_in_scores` fails exactly on the bad input above, never panics and always ends, if memory doesn't run out.
+- Each of the two sweeps for prominence runs its inner loop at most once for each item.
+
+## What's only tested
+- That the search as a whole keeps to the times under Speed. It's run on long sequences that make the slow way quadratic.
+- That widths are finite and edges lie between the top and the ends, even for the largest and smallest floats.
+- That `score` is called once for each item, in order, and that its failure reaches you.
+
+The tests also compare the package with a separate slow version, on every short sequence of four levels and on generated ones.

@@ -8,10 +8,10 @@ import ./rules {
   are_finite, differences_fit, is_positive, is_top, slow_prominence, slow_reach_left,
   slow_reach_right,
 }
-import ./steps/prominence
-import ./steps/selection { Candidate }
-import ./steps/tops
-import ./steps/width
+import ./prominence
+import ./selection { Candidate }
+import ./tops
+import ./width
 
 pub type Ends = tops.Ends
 

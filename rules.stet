@@ -3,7 +3,7 @@
 
 part proofs/rules
 
-import ./steps/tops { Ends }
+import ./tops { Ends }
 
 pub spec fn are_finite(scores: [F64]) -> Bool {
   every score in scores { score.is_finite() }

@@ -1,6 +1,6 @@
 // Finds where the peaks are, before anything about them is measured.
 
-import ../rules { are_finite, is_top }
+import ./rules { are_finite, is_top }
 
 // What lies beyond the first and the last item.
 pub type Ends =
@@ -15,7 +15,7 @@ pub data Top { first: Size, last: Size }
 pub fn Top.middle(self) -> Size { (@first + @last) / 2 }
 
 // Returns the tops from left to right.
-pub fn find(scores: [F64], ends: Ends) -> List<Top> {
+internal fn find(scores: [F64], ends: Ends) -> List<Top> {
   proved require are_finite(scores)
   claim every top in result { is_top(scores, top.first, top.last, ends) }
   claim every j in 0..result.size {

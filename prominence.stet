@@ -2,7 +2,7 @@
 
 part proofs/prominence
 
-import ../rules {
+import ./rules {
   SlowWalk, are_ascending, are_finite, passing, slow_prominence, walk_left, walk_right,
 }
 import ./mirror
@@ -15,7 +15,7 @@ data Walk { lowest: F64, meets_higher: Bool }
 data Stretch { height: F64, lowest: F64 }
 
 // Returns the prominence at each of the positions, which have to be in ascending order.
-pub fn measure(scores: [F64], positions: [Size], ends: Ends) -> List<F64> {
+internal fn measure(scores: [F64], positions: [Size], ends: Ends) -> List<F64> {
   proved require are_finite(scores) and are_ascending(positions, scores.size)
   claim result.size == positions.size
   claim every k, at in positions { result[k] == slow_prominence(scores, at, ends) }

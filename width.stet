@@ -2,14 +2,14 @@
 
 part proofs/width
 
-import ../rules { are_ascending, are_finite, is_positive, slow_reach_left, slow_reach_right }
+import ./rules { are_ascending, are_finite, is_positive, slow_reach_left, slow_reach_right }
 import ./mirror
 
 // Distances from a peak's position, in items.
 pub data Reach { left: F64, right: F64 }
 
 // Returns the reach of the peak at each of the positions, which have to be in ascending order.
-pub fn measure(scores: [F64], positions: [Size], prominences: [F64]) -> List<Reach> {
+internal fn measure(scores: [F64], positions: [Size], prominences: [F64]) -> List<Reach> {
   proved require are_finite(scores) and are_ascending(positions, scores.size)
   proved require prominences.size == positions.size
     and every each in prominences { is_positive(each) }

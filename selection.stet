@@ -8,7 +8,7 @@ import ./tops { Top }
 pub data Candidate { top: Top, position: Size, prominence: F64 }
 
 // The candidates come in from left to right, and those that are kept stay in that order.
-pub fn select(all: [Candidate], min_prominence: F64, min_distance: Int) -> List<Candidate> {
+internal fn select(all: [Candidate], min_prominence: F64, min_distance: Int) -> List<Candidate> {
   proved require is_left_to_right(all)
   claim is_selection(result, all, min_prominence, min_distance)
 

@@ -1,9 +1,9 @@
 // Looking right is looking left in a mirror, so each sweep is only written for the left side.
 
-import ../rules { are_ascending }
+import ./rules { are_ascending }
 
 // Where some positions are once their sequence is reversed. Ascending positions stay ascending.
-pub fn positions(originals: [Size], size: Size) -> List<Size> {
+internal fn positions(originals: [Size], size: Size) -> List<Size> {
   proved require are_ascending(originals, size)
   claim result.size == originals.size and are_ascending(result, size)
   claim every k in 0..originals.size { result[originals.size - 1 - k] == size - 1 - originals[k] }

@@ -52,12 +52,16 @@ fn reaches_left(scores: [F64], starts: [Size], prominences: [F64]) -> List<F64> 
       and (reaches.size == starts.size or at <= starts[reaches.size])
 
     invariant are_rising(lows, scores, at)
+
+    // No item that was dropped is missed, since a later one that's still listed is as low.
     invariant every passed in 0..at { is_undercut(passed, lows, scores) }
 
     if reaches.size == starts.size { break }
 
     while lows.last() is some(low) and scores[low] >= height {
       invariant are_rising(lows, scores, at)
+
+      // The item that's about to be listed stands in for those that it drops.
       invariant every passed in 0..at {
         scores[passed] >= height or is_undercut(passed, lows, scores)
       }

@@ -2,7 +2,16 @@
 import peaks { Options }
 import random
 
-type Shape = noise | waves | rising_saw | falling_saw | equal_saw | rough_hill
+type Shape =
+  | noise
+  | waves
+  | rising_saw
+  | falling_saw
+  | equal_saw
+  | rough_hill
+  | growing_saw
+  | arched_comb
+  | mesa
 
 fn scores_of(shape: Shape, size: Size) -> List<F64> {
   var rng = random.new(1)
@@ -16,6 +25,20 @@ fn scores_of(shape: Shape, size: Size) -> List<F64> {
       // Every tooth is as high as the rest, so each is nearly as wide as the whole sequence.
       :equal_saw => if at == 0 or at == size - 1 { -100.0 } else { tooth }
       :rough_hill => tooth - F64((at - size / 2).abs())
+      // Each tooth outranks all those before it, so ranking has to reverse them.
+      :growing_saw => tooth * F64(at)
+      // The gaps between these equal teeth get shallower toward the middle, and none is halfway
+      // down, so the search for an edge has to get past all of them.
+      :arched_comb => {
+        if at == 0 or at == size - 1 {
+          -2.0 * F64(size)
+        } else if at % 2 == 1 {
+          1.0
+        } else {
+          -F64((at - size / 2).abs())
+        }
+      }
+      :mesa => if at == 0 or at == size - 1 { 0.0 } else { 1.0 }
     }
   })
 }

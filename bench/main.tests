@@ -9,3 +9,30 @@ test "each tooth of an equal saw is as prominent and as wide as the whole saw" {
   found = peaks.find_in_scores(scores_of(:equal_saw, 300_000))
   expect found.all(peak => peak.prominence == 103.0 and peak.width > 299_997.0)
 }
+
+test "spacing is quick when it keeps many peaks" {
+  scores = scores_of(each(:equal_saw, :growing_saw), 300_000)
+  (min_distance, kept) = each((2, 149_999), (3, 75_000), (1000, 300))
+  expect peaks.find_in_scores(scores, Options { min_distance }).size == kept
+}
+
+test "ranking is quick when it has to reverse the peaks" {
+  found = peaks.find_in_scores(scores_of(:growing_saw, 300_000))
+  expect found.size == 149_999 and peaks.ranked(found) == found.reversed()
+}
+
+test "an edge is found quickly beyond many dips of different depths" {
+  found = peaks.find_in_scores(scores_of(:arched_comb, 300_000))
+  expect found.size == 149_999 and found.all(peak => peak.width > 299_997.0)
+}
+
+test "a long flat top is found quickly" {
+  found = peaks.find_in_scores(scores_of(:mesa, 300_000))
+  expect found.map(peak => (peak.first, peak.last, peak.width)) == [(1, 299_998, 299_998.0)]
+}
+
+test "the calls that score items are quick too" {
+  scores = scores_of(:rough_hill, 300_000)
+  expect peaks.find(scores, score => score).size == 149_999
+  expect peaks.find_valleys(scores, score => -score).size == 149_999
+}

@@ -8,6 +8,10 @@ pub proof fn items_only_matter_by_their_scores(samples: [Sample], options: Optio
   claim if peaks.find_in_scores(samples.map(sample => sample.value), options) returns found {
     identical(peaks.find(samples, sample => sample.value, options), found)
   }
+
+  claim if peaks.find_in_scores(samples.map(sample => sample.value), options) fails problem {
+    peaks.find(samples, sample => sample.value, options) fails problem
+  }
 }
 
 pub proof fn valleys_are_the_peaks_of_negated_scores(samples: [Sample], options: Options) {
@@ -15,7 +19,7 @@ pub proof fn valleys_are_the_peaks_of_negated_scores(samples: [Sample], options:
     identical(peaks.find_valleys(samples, sample => sample.value, options), found)
   }
 
-  claim if peaks.find(samples, sample => -sample.value, options) fails _ {
-    peaks.find_valleys(samples, sample => sample.value, options) fails _
+  claim if peaks.find(samples, sample => -sample.value, options) fails problem {
+    peaks.find_valleys(samples, sample => sample.value, options) fails problem
   }
 }

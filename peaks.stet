@@ -107,6 +107,11 @@ pub fn find_in_scores(scores: [F64], options: Options = Options {}) -> List<Peak
     }
   }
 
+  // However extreme the scores are, no measurement is NaN, infinite or outside the sequence.
+  claim if succeeds {
+    every peak in result { is_in_range(peak, scores.size) }
+  }
+
   // Nothing else is left out, unless it's near a better peak that's returned.
   claim if succeeds {
     every last in 0..scores.size {
@@ -122,7 +127,12 @@ pub fn find_in_scores(scores: [F64], options: Options = Options {}) -> List<Peak
   check_scores(scores)
 
   all = candidates(scores, options.ends)
-  with_widths(scores, selection.select(all, options.min_prominence, options.min_distance))
+  found = with_widths(scores, selection.select(all, options.min_prominence, options.min_distance))
+  prove every peak in found { is_in_range(peak, scores.size) } by {
+    true_peaks_are_in_range(peak, scores, options.ends)
+  }
+
+  found
 }
 
 // Returns the peaks from the most prominent down, in the order that settles crowded ones.
@@ -210,6 +220,16 @@ spec fn is_true_peak(peak: Peak, scores: [F64], ends: Ends) -> Bool {
     and identical(peak.left_edge, F64(at) - left)
     and identical(peak.right_edge, F64(at) + right)
     and identical(peak.width, left + right)
+}
+
+// Whether a peak's edges and width are numbers that cover its top and stay within the sequence.
+spec fn is_in_range(peak: Peak, size: Size) -> Bool {
+  peak.width.is_finite()
+    and peak.left_edge.is_finite()
+    and peak.right_edge.is_finite()
+    and 0.0 <= peak.left_edge <= F64(peak.first)
+    and F64(peak.last) <= peak.right_edge <= F64(size - 1)
+    and F64(peak.last - peak.first) <= peak.width <= F64(size - 1)
 }
 
 // Whether a top was found, is under the threshold, or is too near a found peak that outranks it.

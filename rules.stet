@@ -1,7 +1,7 @@
 // Says what a peak and its measurements are, in the slow and obvious way. The claims are written in
 // these terms. None of this is compiled, and it calls none of the code that it judges.
 
-part proofs/rules
+part proofs/rules, proofs/edges
 
 import ./tops { Ends }
 

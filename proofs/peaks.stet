@@ -71,3 +71,36 @@ proof fn difference_fits(a: F64, b: F64, lowest: F64, highest: F64) {
 
   prove 0.0 <= a - b <= highest - b <= highest - lowest
 }
+
+proof fn true_peaks_are_in_range(peak: Peak, scores: [F64], ends: Ends) {
+  require scores.size <= 1 << 48, are_finite(scores), is_true_peak(peak, scores, ends)
+  claim is_in_range(peak, scores.size)
+
+  rules.reaches_are_in_range(scores, peak.first, peak.last, peak.position, peak.prominence, ends)
+  at = peak.position
+  left = slow_reach_left(scores, at, peak.prominence, at)
+  right = slow_reach_right(scores, at, peak.prominence, at)
+  difference_is_between(at, left, at - peak.first)
+  sum_is_between(F64(at), at, at, right, peak.last - at, scores.size - 1 - at)
+  sum_is_between(left, at - peak.first, at, right, peak.last - at, scores.size - 1 - at)
+}
+
+// Rounding can't carry a result past a whole number, since those of this size are exact.
+proof fn sum_is_between(a: F64, a_low: Int, a_high: Int, b: F64, b_low: Int, b_high: Int) {
+  require 0 <= a_low <= a_high <= 1 << 48, F64(a_low) <= a <= F64(a_high)
+  require 0 <= b_low <= b_high <= 1 << 48, F64(b_low) <= b <= F64(b_high)
+  claim (a + b).is_finite() and F64(a_low + b_low) <= a + b <= F64(a_high + b_high)
+
+  prove F64(a_low) + F64(b_low) == F64(a_low + b_low)
+  prove F64(a_high) + F64(b_high) == F64(a_high + b_high)
+  prove F64(a_low) + F64(b_low) <= a + F64(b_low) <= a + b
+  prove a + b <= a + F64(b_high) <= F64(a_high) + F64(b_high)
+}
+
+proof fn difference_is_between(whole: Int, part: F64, low: Int) {
+  require 0 <= low <= whole <= 1 << 48, F64(low) <= part <= F64(whole)
+  claim (F64(whole) - part).is_finite() and 0.0 <= F64(whole) - part <= F64(whole - low)
+
+  prove F64(whole) - F64(low) == F64(whole - low)
+  prove F64(whole) - part <= F64(whole) - F64(low)
+}

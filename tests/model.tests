@@ -111,6 +111,18 @@ test "every sequence of up to six scores on four levels agrees with the slow way
   }
 }
 
+test "every sequence of up to five extreme scores agrees with the slow way" {
+  half = F64.max_value() / 2.0
+  tiniest = F64.from_bits(1)
+  levels = [-half, -1.0, -0.0, 0.0, tiniest, 2.0 * tiniest, F64.from_bits(half.bits() - 1), half]
+  options = Options { ends: each(Ends.all) }
+  for size in 0..=5 {
+    for code in 0..1 << (3 * size) {
+      compare(List.filled_by(size, at => levels[(code >> (3 * at)) & 7]), options)
+    }
+  }
+}
+
 // With so few levels, flat tops and ties are common.
 type Level = Int where 0 <= it <= 7
 

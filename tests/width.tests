@@ -31,6 +31,13 @@ test "a spike is one item wide at any scale" {
   expect spans([low, high, low]) == [(0.5, 1.5, 1.0)]
 }
 
+test "a faint peak between a cliff and a wall has finite edges" {
+  // As shares of its prominence, the cliff's depth and the wall's height both overflow.
+  faint = F64.from_bits(1)
+  expect spans([-1e300, faint, 0.0, 1e300]) == [(1.0, 1.5, 0.5)]
+  expect spans([1e300, 0.0, faint, -1e300]) == [(1.5, 2.0, 0.5)]
+}
+
 test "a bell curve has the full width at half maximum that the textbooks give" {
   sigma = 20.0
   bell = List.filled_by(401, at => (-0.5 * (F64(at - 200) / sigma).powi(2)).exp())

@@ -30,8 +30,11 @@ fn spaced(candidates: [Candidate], min_distance: Int) -> List<Candidate> {
     has(result, each) or is_crowded_out(each, result, min_distance)
   }
 
+  claim is_far.calls.size <= 4 * candidates.size
+
   order = ranking(candidates)
   var is_kept = List.filled(candidates.size, true)
+  spec var winners: [Candidate] = []
   for done, k in order {
     invariant every winner in order[..done] {
       if is_kept[winner] {
@@ -49,7 +52,18 @@ fn spaced(candidates: [Candidate], min_distance: Int) -> List<Candidate> {
       }
     }
 
-    if is_kept[k] { crowd_out(candidates, k, min_distance, edit is_kept) }
+    // Winners are apart, so each near candidate that one meets has a side that wasn't covered yet.
+    invariant every later in done..order.size {
+      if is_kept[order[later]] { is_clear_of(candidates[order[later]], winners, min_distance) }
+    }
+
+    invariant is_far.calls.size <= covered_sides(candidates, winners, min_distance) + 2 * done
+
+    if is_kept[k] {
+      proof winner_covers_new_sides(candidates, winners, candidates[k], min_distance)
+      spec winners = winners + [candidates[k]]
+      crowd_out(candidates, k, min_distance, edit is_kept)
+    }
   }
 
   marked(candidates, is_kept)
@@ -100,17 +114,28 @@ fn crowd_out(candidates: [Candidate], winner: Size, min_distance: Int, edit is_k
         and (k == winner or not is_near(candidates[k], candidates[winner], min_distance)))
   }
 
+  // It only looks at the near candidates, and at one more on each side.
+  claim is_far.calls.size <= crowd_size(candidates, candidates[winner], min_distance) + 2
+
   position = candidates[winner].position
   for k in reverse 0..winner {
-    if position - candidates[k].position >= min_distance { break }
+    invariant is_far.calls.size == winner - k
+    invariant crowd_size(candidates[k..winner], candidates[winner], min_distance) == winner - k
+
+    if is_far(candidates[k].position, position, min_distance) { break }
     is_kept[k] = false
   }
 
   for k in winner + 1..candidates.size {
-    if candidates[k].position - position >= min_distance { break }
+    invariant is_far.calls.size <= crowd_size(candidates[..k], candidates[winner], min_distance) + 1
+
+    if is_far(position, candidates[k].position, min_distance) { break }
     is_kept[k] = false
   }
 }
+
+// This is a function so that a claim can count the comparisons.
+fn is_far(earlier: Size, later: Size, min_distance: Int) -> Bool { later - earlier >= min_distance }
 
 // The claims above are written in these terms.
 
@@ -157,6 +182,11 @@ spec fn outranks(a: Candidate, b: Candidate) -> Bool {
 
 spec fn is_near(a: Candidate, b: Candidate, min_distance: Int) -> Bool {
   a.position - b.position < min_distance and b.position - a.position < min_distance
+}
+
+// How many of the candidates are near the winner, which may itself be one of them.
+spec fn crowd_size(candidates: [Candidate], winner: Candidate, min_distance: Int) -> Int {
+  candidates.count(each => is_near(each, winner, min_distance))
 }
 
 spec fn has(candidates: [Candidate], candidate: Candidate) -> Bool {

@@ -1,4 +1,4 @@
-// Why raising the threshold only removes peaks, even with spacing.
+// Why raising the threshold only removes peaks, even with spacing, and why spacing is linear.
 part of selection
 
 pub proof fn higher_threshold_filters(
@@ -58,4 +58,37 @@ proof fn rank_is_better(winner: Candidate, loser: Candidate, all: [Candidate]) {
   claim rank(winner, all) + Int(has(all, winner)) <= rank(loser, all)
 
   if all.size > 0 { rank_is_better(winner, loser, all[..all.size - 1]) }
+}
+
+spec fn is_clear_of(candidate: Candidate, winners: [Candidate], min_distance: Int) -> Bool {
+  every winner in winners { not is_near(candidate, winner, min_distance) }
+}
+
+// Each candidate has two sides, and a side is covered once a winner is near on that side.
+spec fn covered_sides(candidates: [Candidate], winners: [Candidate], min_distance: Int) -> Int {
+  claim 0 <= result <= 2 * candidates.size
+
+  last = candidates.last() else return 0
+  on_left = any winner in winners { 0 <= last.position - winner.position < min_distance }
+  on_right = any winner in winners { 0 < winner.position - last.position < min_distance }
+  covered_sides(candidates[..candidates.size - 1], winners, min_distance)
+    + Int(on_left)
+    + Int(on_right)
+}
+
+// Two winners that covered the same side would be near each other.
+proof fn winner_covers_new_sides(
+  candidates: [Candidate],
+  winners: [Candidate],
+  winner: Candidate,
+  min_distance: Int,
+) {
+  require is_clear_of(winner, winners, min_distance)
+  claim covered_sides(candidates, winners + [winner], min_distance)
+    >= covered_sides(candidates, winners, min_distance)
+      + crowd_size(candidates, winner, min_distance)
+
+  if candidates.size > 0 {
+    winner_covers_new_sides(candidates[..candidates.size - 1], winners, winner, min_distance)
+  }
 }

@@ -93,8 +93,6 @@ proof fn sum_is_between(a: F64, a_low: Int, a_high: Int, b: F64, b_low: Int, b_h
 
   prove F64(a_low) + F64(b_low) == F64(a_low + b_low)
   prove F64(a_high) + F64(b_high) == F64(a_high + b_high)
-  prove F64(a_low) + F64(b_low) <= a + F64(b_low) <= a + b
-  prove a + b <= a + F64(b_high) <= F64(a_high) + F64(b_high)
 }
 
 proof fn difference_is_between(whole: Int, part: F64, low: Int) {
@@ -102,5 +100,4 @@ proof fn difference_is_between(whole: Int, part: F64, low: Int) {
   claim (F64(whole) - part).is_finite() and 0.0 <= F64(whole) - part <= F64(whole - low)
 
   prove F64(whole) - F64(low) == F64(whole - low)
-  prove F64(whole) - part <= F64(whole) - F64(low)
 }

@@ -9,9 +9,10 @@
 2. A peak's prominence is what I'd get by walking outward from it the slow way.
 3. Raising the prominence threshold only removes peaks, with or without spacing. The survivors keep their positions and measurements.
 4. No two peaks that I get are closer than the distance I asked for, and a peak only loses its place to a kept one that outranks it.
-5. Valleys are exactly the peaks of the negated scores.
-6. Finding all the prominences takes linear time, whatever the shape of the data.
+5. Valleys are exactly the peaks of the negated scores, and bad input is refused in the same way by every search.
+6. Finding all the prominences takes linear time, whatever the shape of the data. So does spacing, apart from its sort.
 7. A bad score is reported, and never turns into a wrong peak or a measurement that isn't a number.
+8. My scoring function is called once for each item, in order, until it fails.
 
 ## Other rules that a user would notice
 - A `min_distance` of 1 or less, even a negative one, asks for no spacing. A negative `min_prominence` keeps every peak.

@@ -64,19 +64,28 @@ Nothing is skipped silently. A search fails with a `Problem`, or with your scori
 Peaks and prominences take linear time. Spacing adds a sort of the peaks that meet the threshold, and each peak that's returned adds two binary searches for its width. In bench/main.stet, ten million scores took 0.2 s for smooth waves, about 1 s for noise and 2.3 s for the worst shape, with under 700 MB of memory.
 
 ## What's proved
-These hold for every list of scores and all options. rules.stet defines the slow way, in floating point.
+These hold for every list of scores and all options, if memory doesn't run out. rules.stet defines the slow way, in floating point, and the proofs take Stet's own library, such as its sort, as correct.
 - Everything that's returned is a real peak, returned once, in order, and at least as prominent as you asked.
-- Its prominence and edges are what a walk outward from it gives, an item at a time, and its prominence is finite and above 0.
+- Its prominence, edges and width are what a walk outward from it gives, an item at a time.
+- No measurement is NaN or infinite, even for the largest and smallest floats. A prominence is above 0, each edge lies between the top and that end of the sequence, and a width is between `last - first` and the distance from end to end.
 - Returned peaks are at least `min_distance` apart. A peak is missing only if it's under the threshold, or too near a returned peak that outranks it.
 - Raising the threshold only removes the peaks that fall under it, with or without spacing. The rest stay the same to the last bit.
-- Valleys are exactly the peaks of the negated scores. This, and that `find` gives what `find_in_scores` does, are proved for one sample type of item.
-- `ranked` returns the same peaks, in the order described.
-- `find_in_scores` fails exactly on the bad input above, never panics and always ends, if memory doesn't run out.
+- `ranked` returns the same peaks, in the order described. The order isn't promised if you make up a Peak whose prominence is NaN.
+- `find_in_scores` fails exactly on the bad input above, never panics and always ends.
+
+`find` and `find_valleys` are generic, so these are proved for the sample items and scoring functions in proved.stet, and not for yours.
+- `find` gives what `find_in_scores` does for the items' scores: the same peaks, or the same `Problem`.
+- `find_valleys` gives what `find` does for the negated scores: the same peaks, or the same `Problem`.
+- Both call `score` once for each item, in order. If it fails, they stop there and pass that failure on, whatever else is wrong.
+- Neither panics, and both always end.
+
+Two loops that could make a search quadratic are bounded, by counting the calls of a helper that each pass makes. Work that doesn't call those helpers isn't counted.
 - Each of the two sweeps for prominence runs its inner loop at most once for each item.
+- Apart from its sort, spacing compares positions at most four times as often as there are peaks.
 
 ## What's only tested
-- That the search as a whole keeps to the times under Speed. It's run on long sequences that make the slow way quadratic.
-- That widths are finite and edges lie between the top and the ends, even for the largest and smallest floats.
-- That `score` is called once for each item, in order, and that its failure reaches you.
+- That a whole search, and `ranked`, don't take quadratic time. They're run on 300,000 scores, in shapes that make simpler methods for flat tops, prominence, sorting, spacing and edges run out of steps. The times and memory under Speed were measured by hand, and no test checks them.
+- That `width` is `right_edge - left_edge`, apart from rounding.
+- The default options, and the wording of each `Problem`.
 
-The tests also compare the package with a separate slow version, on every short sequence of four levels and on generated ones.
+The tests also compare the package with a separate slow version, on every short sequence of four levels or of eight extreme floats, and on generated ones.

@@ -3,6 +3,10 @@
 # claims on trust, so only this shows whether it can make the same promises about itself.
 set -eu
 
+# This covers every loop in the package, even one that the program below doesn't reach.
+report=$(stet check -v peaks.stet 2>&1)
+if echo "$report" | grep may-not-terminate; then exit 1; fi
+
 package=$PWD
 program=$(mktemp -d)
 trap 'rm -rf "$program"' EXIT

@@ -96,8 +96,9 @@ fn walks_left(scores: [F64], starts: [Size]) -> List<Walk> {
   walks
 }
 
-// This is a function so that a claim can count the passes of the inner loop.
-fn drop_last(edit stack: List<Stretch>) { _ = stack.pop() }
+// This is a function so that a claim can count the passes of the inner loop. It's inline so
+// that an importer can still see that the loop ends.
+inline fn drop_last(edit stack: List<Stretch>) { _ = stack.pop() }
 
 spec fn agrees(walk: Walk, slow: SlowWalk) -> Bool {
   walk.lowest == slow.lowest and walk.meets_higher == slow.meets_higher

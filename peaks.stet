@@ -84,8 +84,10 @@ pub fn find_in_scores(scores: [F64], options: Options = Options {}) -> List<Peak
   claim terminates
 
   // It fails exactly when the input is bad, and says how.
+  claim succeeds
+    == (not options.min_prominence.is_nan() and are_finite(scores) and differences_fit(scores))
+
   claim (fails :threshold_is_nan) == options.min_prominence.is_nan()
-  claim if succeeds { are_finite(scores) and differences_fit(scores) }
   claim if fails :not_finite(at) {
     at < scores.size and are_finite(scores[..at]) and not scores[at].is_finite()
   }

@@ -70,7 +70,7 @@ These hold for every list of scores and all options, if memory doesn't run out. 
 - No measurement is NaN or infinite, even for the largest and smallest floats. A prominence is above 0, each edge lies between the top and that end of the sequence, and a width is between `last - first` and the distance from end to end.
 - Returned peaks are at least `min_distance` apart. A peak is missing only if it's under the threshold, or too near a returned peak that outranks it.
 - Raising the threshold only removes the peaks that fall under it, with or without spacing. The rest stay the same to the last bit.
-- `ranked` returns the same peaks, in the order described. The order isn't promised if you make up a Peak whose prominence is NaN.
+- `ranked` returns the same peaks, in the order described, never panics and always ends. If you make up a Peak whose prominence is NaN, it goes last.
 - `find_in_scores` fails exactly on the bad input above, never panics and always ends.
 
 `find` and `find_valleys` are generic, so these are proved for the sample items and scoring functions in proved.stet, and not for yours.

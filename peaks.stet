@@ -139,13 +139,14 @@ pub fn find_in_scores(scores: [F64], options: Options = Options {}) -> List<Peak
 
 // Returns the peaks from the most prominent down, in the order that settles crowded ones.
 pub fn ranked(peaks: [Peak]) -> List<Peak> {
+  claim never panics
+  claim terminates
   claim is_permutation(result, peaks)
-  claim if every peak in peaks { not peak.prominence.is_nan() } {
-    result.sorted(
-      (a, b) => a.prominence > b.prominence
-        or (a.prominence == b.prominence and a.position < b.position)
-    )
-  }
+  claim result.sorted(
+    (a, b) => a.prominence > b.prominence
+      or (a.prominence == b.prominence and a.position < b.position)
+      or (b.prominence.is_nan() and not a.prominence.is_nan())
+  )
 
   peaks.sorted_by(peak => (-peak.prominence, peak.position))
 }

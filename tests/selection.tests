@@ -1,4 +1,4 @@
-import peaks { Ends, Options }
+import peaks { Ends, Options, Peak }
 
 fn positions(scores: [F64], min_distance: Int) -> List<Int> {
   peaks.find_in_scores(scores, Options { min_distance }).map(peak => Int(peak.position))
@@ -27,6 +27,12 @@ test "ranking goes by prominence, and then by position" {
   found = peaks.find_in_scores([0.0, 9.0, 7.0, 8.0, 0.0, 5.0, 0.0, 5.0, 0.0])
   ranking = peaks.ranked(each(found, found.reversed()))
   expect ranking.map(peak => Int(peak.position)) == [1, 5, 7, 3]
+}
+
+test "a made-up peak whose prominence is NaN is ranked last, and the rest keep their order" {
+  var found = peaks.find_in_scores([0.0, 5.0, 0.0, 9.0, 0.0, 7.0, 0.0])
+  found.insert(each(0..=3), Peak { ..found[0], position: 0, prominence: F64.nan() })
+  expect peaks.ranked(found).map(peak => Int(peak.position)) == [3, 5, 1, 0]
 }
 
 type Level = Int where 0 <= it <= 7

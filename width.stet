@@ -89,6 +89,7 @@ fn reach_left(scores: [F64], peak: Size, prominence: F64, lows: [Size]) -> F64 {
   inner = if count == 0 { 0 } else { lows[count - 1] + 1 }
   prove every at in inner..=peak { not (depth(scores[at], height, prominence) >= 0.5) } by {
     prove count < lows.size and scores[lows[count]] <= scores[at]
+    lower_is_deeper(scores[lows[count]], scores[at], height, prominence)
   }
 
   proof passes_over(scores, peak, prominence, inner, peak)

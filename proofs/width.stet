@@ -23,3 +23,12 @@ proof fn mirrored_reach(scores: [F64], peak: Int, prominence: F64, at: Int) {
 
   if at + 1 < scores.size { mirrored_reach(scores, peak, prominence, at + 1) }
 }
+
+// Rounding never makes a lower score seem less deep.
+proof fn lower_is_deeper(low: F64, high: F64, height: F64, prominence: F64) {
+  require low.is_finite(), high.is_finite(), height.is_finite(), is_positive(prominence)
+  require low <= high
+  claim depth(high, height, prominence) <= depth(low, height, prominence)
+
+  prove height - high <= height - low
+}

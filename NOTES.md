@@ -3,6 +3,7 @@
 ## Open questions about the spec
 - **Is an equally high peak "higher ground"?** We say no. In `0 5 3 5 0` both peaks have a prominence of 5, as they do in SciPy. The other reading would give one of them 2. It matters for coarse data, where one summit can show up as twins, and `min_distance` is the cure.
 - **Is "minimum distance" counted in items?** We say yes, since a sequence has no other axis. Unevenly sampled data has to be resampled before distances and widths can mean metres or seconds.
+- **Does a program that says `must not panic` have to be able to import this?** Today Stet refuses it, though a search is proved never to panic. The other way is to rewrite the stages so that their 18 index and range checks are proved without the claims.
 
 ## Rules that must always hold
 1. Every peak is found, and nothing else is. A flat top counts once.

@@ -29,7 +29,7 @@ demo/main.stet does the same for a bicycle route.
 |-|-|
 | `find(items, score, options)` | The peaks, from left to right. `score` gives an F64, and is called once for each item. |
 | `find_valleys(items, score, options)` | The peaks of the negated scores. A valley's prominence is its depth. |
-| `find_in_scores(scores, options)` | The same as `find`, for a list of F64, without copying it first. |
+| `find_in_scores(scores, options)` | The same as `find`, for a list of F64 that's already scored. |
 | `ranked(found)` | The peaks from the most prominent down. A tie goes to the earlier one. |
 
 | Option | Default | Meaning |
@@ -61,7 +61,7 @@ Nothing is skipped silently. A search fails with a `Problem`, or with your scori
 - `:threshold_is_nan` means that `min_prominence` is NaN.
 
 ## Speed
-Peaks and prominences take linear time. Spacing adds a sort of the peaks that meet the threshold, and each peak that's returned adds two binary searches for its width. In bench/main.stet, ten million scores took 0.2 s for smooth waves, about 1 s for noise and 2.3 s for the worst shape, with under 700 MB of memory.
+Peaks and prominences take linear time. Spacing adds a sort of the peaks that meet the threshold, and each peak that's returned adds two binary searches for its width. A search makes a reversed copy of the scores while it works. In bench/main.stet, ten million scores took 0.2 s for smooth waves, about 1 s for noise and 2.3 s for the worst shape, with under 700 MB of memory.
 
 ## What's proved
 These hold for every list of scores and all options, if memory doesn't run out. rules.stet defines the slow way, in floating point, and the proofs take Stet's own library, such as its sort, as correct.
@@ -87,5 +87,6 @@ Two loops that could make a search quadratic are bounded, by counting the calls 
 - That a whole search, and `ranked`, don't take quadratic time. They're run on 300,000 scores, in shapes that make simpler methods for flat tops, prominence, sorting, spacing and edges run out of steps. The times and memory under Speed were measured by hand, and no test checks them.
 - That `width` is `right_edge - left_edge`, apart from rounding.
 - The default options, and the wording of each `Problem`.
+- That a program which says `must terminate` and `must only panic explicitly` can import the package. Stet refuses one that says `must not panic`, since the proof that a search never panics doesn't carry over to an importer.
 
 The tests also compare the package with a separate slow version, on every short sequence of four levels or of eight extreme floats, and on generated ones.

@@ -1,8 +1,23 @@
+import peaks { Ends }
+
 // A quadratic method would take some ten billion steps on these, and run out of time.
 test "a long saw is measured quickly" {
   scores = scores_of(each(:rising_saw, :falling_saw, :equal_saw, :rough_hill), 300_000)
   expect peaks.find_in_scores(scores).size == 149_999
   expect peaks.find_in_scores(scores, Options { min_distance: 300_000 }).size == 1
+}
+
+test "a saw far below zero is measured quickly, with either ends" {
+  scores = List.filled_by(300_000, at => F64(at - 2_000_000_000 + 3 * (at % 2)))
+  (ends, count) = each((Ends.cut_off, 149_999), (Ends.complete, 150_000))
+  expect peaks.find_in_scores(scores, Options { ends }).size == count
+}
+
+test "a long saw is measured quickly when it's complete" {
+  (shape, count) =
+    each((Shape.rising_saw, 150_000), (Shape.falling_saw, 150_000), (Shape.equal_saw, 149_999))
+
+  expect peaks.find_in_scores(scores_of(shape, 300_000), Options { ends: :complete }).size == count
 }
 
 test "each tooth of an equal saw is as prominent and as wide as the whole saw" {

@@ -42,9 +42,17 @@ demo/main.stet does the same for a bicycle route.
 |-|-|
 | `position` | The index of its item. A flat top is one peak, at its middle, rounded down. |
 | `first`, `last` | The first and last indexes of its top. |
-| `prominence` | Always above 0. An equally high peak isn't higher ground. |
+| `prominence` | Always above 0. Of two equally high peaks, the earlier counts as the higher. |
 | `left_edge`, `right_edge` | The nearest places where it has fallen by half its prominence, with the scores joined by straight lines. If the sequence ends first, that end is the edge. |
 | `width` | The distance between the edges, in items. |
+
+## Equally high peaks
+Rounded data often reaches the same highest value several times on one summit. The earliest of those tops counts as the highest and gets the summit's prominence. Each later one is measured from a dip, so `min_prominence` removes the repeats. In `0 5 3 5 0`, the prominences are 5 and 2. **This differs from SciPy,** which gives both 5.
+- A walk to the left from a top meets higher ground at the first score that's at least as high. A walk to the right meets it only at one that's higher. A flat top is never its own higher ground.
+- The rule is the same for either `ends`. In a complete sequence, only the earliest of the highest peaks has no saddle.
+- Of two equally low valleys, the earlier counts as the lower.
+- Only exactly equal scores tie, and 0.0 equals -0.0.
+- Reversing a sequence may give the full prominence to the other twin.
 
 ## The ends and the highest peak
 | `ends` | Use it for | Can an end be a peak? | A side with no higher ground | The highest peak is measured from |

@@ -34,6 +34,7 @@ pub data Peak {
   first: Size,
   last: Size,
   // How far it rises above the highest saddle that leads to higher ground. It's always above 0.
+  // Of two equally high peaks, the earlier one counts as the higher.
   prominence: F64,
   // The distance between its edges, in items.
   width: F64,
@@ -157,7 +158,7 @@ fn candidates(scores: [F64], ends: Ends) -> List<Candidate> {
   claim every each in result {
     is_top(scores, each.top.first, each.top.last, ends)
       and each.position == (each.top.first + each.top.last) / 2
-      and each.prominence == slow_prominence(scores, each.position, ends)
+      and each.prominence == slow_prominence(scores, each.top.first, ends)
   }
 
   claim every last in 0..scores.size {
@@ -173,15 +174,14 @@ fn candidates(scores: [F64], ends: Ends) -> List<Candidate> {
   }
 
   found = tops.find(scores, ends)
-  positions = found.map(top => top.middle())
-  prominences = prominence.measure(scores, positions, ends)
+  prominences = prominence.measure(scores, found.map(top => top.first), ends)
   prove every k, top in found { is_positive(prominences[k]) } by {
-    rules.tops_are_prominent(scores, top.first, top.last, positions[k], ends)
+    rules.tops_are_prominent(scores, top.first, top.last, ends)
   }
 
   List.filled_by(found.size, k => Candidate {
     top: found[k],
-    position: positions[k],
+    position: found[k].middle(),
     prominence: prominences[k],
   })
 }
@@ -218,7 +218,7 @@ spec fn is_true_peak(peak: Peak, scores: [F64], ends: Ends) -> Bool {
 
   left = slow_reach_left(scores, at, peak.prominence, at)
   right = slow_reach_right(scores, at, peak.prominence, at)
-  peak.prominence == slow_prominence(scores, at, ends)
+  peak.prominence == slow_prominence(scores, peak.first, ends)
     and is_positive(peak.prominence)
     and identical(peak.left_edge, F64(at) - left)
     and identical(peak.right_edge, F64(at) + right)
@@ -246,7 +246,7 @@ spec fn is_accounted_for(
   require 0 <= first <= last < scores.size
 
   at = (first + last) / 2
-  rise = slow_prominence(scores, at, options.ends)
+  rise = slow_prominence(scores, first, options.ends)
   rise < options.min_prominence
     or (any peak in found { peak.first == first and peak.last == last })
     or any peak in found {

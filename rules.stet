@@ -29,15 +29,18 @@ pub spec fn is_top(scores: [F64], first: Int, last: Int, ends: Ends) -> Bool {
 
 pub spec data SlowWalk { lowest: F64, meets_higher: Bool }
 
-// Walks from `at`, one item at a time, until a score is above the height or the sequence ends.
+// Walks from `at`, one item at a time, until it meets higher ground or the sequence ends. The
+// earlier of two equal scores counts as the higher, so one that's level with the height stops this
+// walk.
 pub spec fn walk_left(scores: [F64], at: Int, height: F64) -> SlowWalk {
   decreases at + 1
 
   score = scores.get(at) else return SlowWalk { lowest: height, meets_higher: false }
-  if score > height { return SlowWalk { lowest: height, meets_higher: true } }
+  if score >= height { return SlowWalk { lowest: height, meets_higher: true } }
   passing(score, walk_left(scores, at - 1, height))
 }
 
+// A walk to the right passes over a score that's level with the height.
 pub spec fn walk_right(scores: [F64], at: Int, height: F64) -> SlowWalk {
   decreases scores.size - at
 
@@ -51,14 +54,15 @@ pub spec fn passing(score: F64, rest: SlowWalk) -> SlowWalk {
   SlowWalk { ..rest, lowest: if score < rest.lowest { score } else { rest.lowest } }
 }
 
-// The height above the highest saddle that leads to higher ground. If there's none, it's the height
-// above the lowest score.
-pub spec fn slow_prominence(scores: [F64], at: Int, ends: Ends) -> F64 {
-  require 0 <= at < scores.size
+// How far the top that begins at `first` is above the highest saddle that leads to higher ground.
+// If there's none, it's how far it is above the lowest score. The walk to the left begins outside
+// the top, so that a flat one isn't its own higher ground.
+pub spec fn slow_prominence(scores: [F64], first: Int, ends: Ends) -> F64 {
+  require 0 <= first < scores.size
 
-  height = scores[at]
-  left = walk_left(scores, at, height)
-  right = walk_right(scores, at, height)
+  height = scores[first]
+  left = walk_left(scores, first - 1, height)
+  right = walk_right(scores, first + 1, height)
   if ends == :cut_off or (left.meets_higher and right.meets_higher) {
     return height - max(left.lowest, right.lowest)
   }

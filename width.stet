@@ -35,7 +35,7 @@ internal fn measure(scores: [F64], positions: [Size], prominences: [F64]) -> Lis
 // `height - prominence / 2` would be simpler, but on a high baseline that rounds to the height.
 fn depth(score: F64, height: F64, prominence: F64) -> F64 { (height - score) / prominence }
 
-// Walking out from each peak would take quadratic time when many peaks share one hill. Instead,
+// Walking out from each peak would cross a hill once for every wide peak that shares it. Instead,
 // `lows` lists the items that are lower than all that came after them. The nearest item that's
 // halfway down has to be one of those, and their scores rise, so a binary search finds it.
 fn reaches_left(scores: [F64], starts: [Size], prominences: [F64]) -> List<F64> {

@@ -11,6 +11,7 @@ type Shape =
   | rough_hill
   | growing_saw
   | arched_comb
+  | fading_comb
   | mesa
 
 fn scores_of(shape: Shape, size: Size) -> List<F64> {
@@ -22,13 +23,13 @@ fn scores_of(shape: Shape, size: Size) -> List<F64> {
       :waves => (F64(at) / 500.0).sin()
       :rising_saw => tooth + F64(at)
       :falling_saw => tooth - F64(at)
-      // Every tooth is as high as the rest, so each is nearly as wide as the whole sequence.
+      // Every tooth is as high as the rest, so a walk to the right from each one runs to the end.
       :equal_saw => if at == 0 or at == size - 1 { -100.0 } else { tooth }
       :rough_hill => tooth - F64((at - size / 2).abs())
       // Each tooth outranks all those before it, so ranking has to reverse them.
       :growing_saw => tooth * F64(at)
       // The gaps between these equal teeth get shallower toward the middle, and none is halfway
-      // down, so the search for an edge has to get past all of them.
+      // down the first tooth, so the search for its edge has to get past all of them.
       :arched_comb => {
         if at == 0 or at == size - 1 {
           -2.0 * F64(size)
@@ -36,6 +37,19 @@ fn scores_of(shape: Shape, size: Size) -> List<F64> {
           1.0
         } else {
           -F64((at - size / 2).abs())
+        }
+      }
+      // Each gap is a third as deep as the one before, so every tooth's right edge lies beyond the
+      // later teeth and a long, faint dip. An F64's range hasn't room for many more such gaps.
+      :fading_comb => {
+        if at == size - 1 {
+          -1e300
+        } else if at >= 2400 {
+          -1e-300
+        } else if at % 2 == 1 {
+          0.0
+        } else {
+          -((3.0).pow(F64(600 - at / 2)))
         }
       }
       :mesa => if at == 0 or at == size - 1 { 0.0 } else { 1.0 }

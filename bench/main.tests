@@ -20,9 +20,10 @@ test "a long saw is measured quickly when it's complete" {
   expect peaks.find_in_scores(scores_of(shape, 300_000), Options { ends: :complete }).size == count
 }
 
-test "each tooth of an equal saw is as prominent and as wide as the whole saw" {
+test "only the first tooth of an equal saw is as prominent and as wide as the whole saw" {
   found = peaks.find_in_scores(scores_of(:equal_saw, 300_000))
-  expect found.all(peak => peak.prominence == 103.0 and peak.width > 299_997.0)
+  expect found[0].prominence == 103.0 and found[0].width > 299_997.0
+  expect found[1..].all(peak => peak.prominence == 3.0 and peak.width <= 1.0)
 }
 
 test "spacing is quick when it keeps many peaks" {
@@ -38,7 +39,17 @@ test "ranking is quick when it has to reverse the peaks" {
 
 test "an edge is found quickly beyond many dips of different depths" {
   found = peaks.find_in_scores(scores_of(:arched_comb, 300_000))
-  expect found.size == 149_999 and found.all(peak => peak.width > 299_997.0)
+  expect found.size == 149_999 and found[0].width > 299_997.0
+
+  // Each later tooth is measured from the gap before it.
+  expect found[1..].all(peak => peak.prominence == F64(1 + (peak.position - 150_001).abs()))
+}
+
+// A peak within another's width is under half as prominent, so few peaks can share an item. It
+// takes a much longer sequence for a walk to each edge to run out of steps.
+test "edges are found quickly when many peaks are wide" {
+  found = peaks.find_in_scores(scores_of(:fading_comb, 10_000_000))
+  expect found.size == 1200 and found.all(peak => peak.width > 9_997_000.0)
 }
 
 test "a long flat top is found quickly" {

@@ -13,23 +13,24 @@ pub proof fn reaches_are_in_range(
 ) {
   require scores.size <= 1 << 48, are_finite(scores)
   require is_top(scores, first, last, ends), first <= peak <= last
-  require prominence == slow_prominence(scores, peak, ends), is_positive(prominence)
+  require prominence == slow_prominence(scores, first, ends), is_positive(prominence)
   claim F64(peak - first) <= slow_reach_left(scores, peak, prominence, peak) <= F64(peak)
   claim F64(last - peak)
     <= slow_reach_right(scores, peak, prominence, peak)
     <= F64(scores.size - 1 - peak)
 
-  height = scores[peak]
-  lowest_left_is_a_score(scores, peak, height)
-  lowest_right_is_a_score(scores, peak, height)
-  left = walk_left(scores, peak, height)
-  right = walk_right(scores, peak, height)
+  height = scores[first]
+  crosses_top(scores, first, peak, height)
+  lowest_left_is_a_score(scores, first - 1, height)
+  lowest_right_is_a_score(scores, peak + 1, height)
+  left = walk_left(scores, first - 1, height)
+  right = walk_right(scores, peak + 1, height)
   prove if left.meets_higher { prominence <= height - left.lowest }
   prove if right.meets_higher { prominence <= height - right.lowest }
   prove dips_before_higher(left, height, prominence)
   prove dips_before_higher(right, height, prominence)
   left_reach_is_in_range(scores, first, peak, prominence, peak)
-  right_reach_is_in_range(scores, last, peak, prominence, peak)
+  right_reach_is_in_range(scores, last, peak, height, prominence, peak)
 }
 
 // Whether a walk gets halfway down before any higher ground that it meets.
@@ -41,7 +42,11 @@ proof fn left_reach_is_in_range(scores: [F64], first: Int, peak: Int, prominence
   require 0 <= at <= peak < scores.size <= 1 << 48, are_finite(scores), is_positive(prominence)
   require 0 <= first <= peak, every k in first..=peak { scores[k] == scores[peak] }
   require scores[at] <= scores[peak], (scores[peak] - scores[at]) / prominence < 0.5
-  require dips_before_higher(walk_left(scores, at, scores[peak]), scores[peak], prominence)
+  require dips_before_higher(
+    walk_left(scores, min(at, first) - 1, scores[first]),
+    scores[first],
+    prominence,
+  )
   claim F64(peak - min(at, first)) <= slow_reach_left(scores, peak, prominence, at) <= F64(peak)
 
   if at > 0 {
@@ -57,11 +62,19 @@ proof fn left_reach_is_in_range(scores: [F64], first: Int, peak: Int, prominence
   }
 }
 
-proof fn right_reach_is_in_range(scores: [F64], last: Int, peak: Int, prominence: F64, at: Int) {
+proof fn right_reach_is_in_range(
+  scores: [F64],
+  last: Int,
+  peak: Int,
+  height: F64,
+  prominence: F64,
+  at: Int,
+) {
   require 0 <= peak <= at < scores.size <= 1 << 48, are_finite(scores), is_positive(prominence)
   require peak <= last < scores.size, every k in peak..=last { scores[k] == scores[peak] }
   require scores[at] <= scores[peak], (scores[peak] - scores[at]) / prominence < 0.5
-  require dips_before_higher(walk_right(scores, at, scores[peak]), scores[peak], prominence)
+  require height == scores[peak]
+  require dips_before_higher(walk_right(scores, at + 1, height), height, prominence)
   decreases scores.size - at
   claim F64(max(at, last) - peak)
     <= slow_reach_right(scores, peak, prominence, at)
@@ -75,7 +88,7 @@ proof fn right_reach_is_in_range(scores: [F64], last: Int, peak: Int, prominence
       prove last <= at
       crossing_is_between_items(at - peak, here, next)
     } else {
-      right_reach_is_in_range(scores, last, peak, prominence, at + 1)
+      right_reach_is_in_range(scores, last, peak, height, prominence, at + 1)
     }
   }
 }

@@ -5,11 +5,14 @@ import random
 
 data Found { position: Int, first: Int, last: Int, prominence: F64 }
 
-// Returns the lowest score on a walk from a peak, and whether the walk came to higher ground.
+// Returns the lowest score on a walk from a peak, and whether the walk came to higher ground. To
+// the left, that includes a score that's just as high, once the walk has come down from its own
+// top.
 fn walk(scores: [F64], from: Int, step: Int) -> (F64, Bool) {
   var lowest = scores[from], at = from
   while scores.get(at) is some(score) {
-    if score > scores[from] { return (lowest, true) }
+    is_earlier_twin = step == -1 and score == scores[from] and lowest < scores[from]
+    if score > scores[from] or is_earlier_twin { return (lowest, true) }
     lowest = min(lowest, score)
     at += step
   }

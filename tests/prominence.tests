@@ -13,8 +13,8 @@ test "the walk passes over lower peaks" {
   expect prominences(scores, each(Ends.all)) == [9.0, 1.0, 5.0, 7.0]
 }
 
-test "an equally high peak isn't higher ground" {
-  expect prominences([0.0, 5.0, 3.0, 5.0, 0.0], each(Ends.all)) == [5.0, 5.0]
+test "an equally high peak is higher ground only if it's earlier" {
+  expect prominences([0.0, 5.0, 3.0, 5.0, 0.0], each(Ends.all)) == [5.0, 2.0]
 }
 
 test "an end may lead to higher ground only if the sequence was cut off" {

@@ -1,0 +1,62 @@
+// Of two equally high peaks, the earlier one counts as the higher.
+import peaks { Ends, Options, Peak }
+
+fn search(levels: [Int], options: Options = Options {}) -> List<Peak> {
+  peaks.find(levels, level => F64(level), options)
+}
+
+// Returns the position and prominence of each peak.
+fn summary(found: [Peak]) -> List<(Int, F64)> {
+  found.map(peak => (Int(peak.position), peak.prominence))
+}
+
+fn has_edges(peak: Peak, left: F64, right: F64) -> Bool {
+  (peak.left_edge - left).abs() < 1e-12 and (peak.right_edge - right).abs() < 1e-12
+}
+
+test "the later twin is measured from the dip, so a threshold removes it" {
+  ends = each(Ends.all)
+  found = search([0, 5, 3, 5, 0], Options { ends })
+  expect summary(found) == [(1, 5.0), (3, 2.0)]
+  expect has_edges(found[0], 0.5, 3.5) and has_edges(found[1], 2.5, 3.2)
+  expect search([0, 5, 3, 5, 0], Options { min_prominence: 3.0, ends }) == found[..1]
+}
+
+test "a flat top isn't its own higher ground" {
+  found = search([0, 5, 5, 1, 5, 4, 5, 5, 5, 0])
+  expect summary(found) == [(1, 5.0), (4, 4.0), (7, 1.0)]
+  expect has_edges(found[0], 0.5, 2.625)
+  expect has_edges(found[1], 3.5, 8.4)
+  expect has_edges(found[2], 5.5, 8.1)
+}
+
+test "twins between higher peaks tie in the same way" {
+  expect summary(search([0, 9, 1, 5, 3, 5, 2, 8, 0])) == [(1, 9.0), (3, 3.0), (5, 2.0), (7, 7.0)]
+}
+
+test "twins with a deep dip stay prominent" {
+  expect summary(search([0, 5, 0, 5, 0])) == [(1, 5.0), (3, 5.0)]
+  expect summary(search([4, 5, 0, 5, 0])) == [(1, 1.0), (3, 5.0)]
+}
+
+test "an equal score at the start is higher ground, even if it isn't a peak" {
+  expect summary(search([5, 3, 5, 0], Options { ends: :complete })) == [(0, 5.0), (2, 2.0)]
+  expect summary(search([5, 3, 5, 0], Options { ends: :cut_off })) == [(2, 2.0)]
+}
+
+test "the earlier of two equally low valleys counts as the lower" {
+  expect summary(peaks.find_valleys([9, 2, 4, 2, 9], level => F64(level))) == [(1, 7.0), (3, 2.0)]
+}
+
+test "a later twin doesn't crowd out a separate peak" {
+  found = search([0, 6, 5, 5, 6, 0, 4, 0], Options { min_distance: 3 })
+  expect summary(found) == [(1, 6.0), (6, 4.0)]
+}
+
+test "the two zeros tie, but scores that differ in their last bit don't" {
+  zeros = peaks.find_in_scores([-5.0, each(0.0, -0.0), -2.0, each(0.0, -0.0), -5.0])
+  expect summary(zeros) == [(1, 5.0), (3, 2.0)]
+
+  above = F64.from_bits((5.0).bits() + 1)
+  expect summary(peaks.find_in_scores([0.0, 5.0, 3.0, above, 0.0])) == [(1, 2.0), (3, above)]
+}

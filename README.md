@@ -75,6 +75,7 @@ Peaks and prominences take linear time. Spacing adds a sort of the peaks that me
 These hold for every list of scores and all options, if memory doesn't run out. rules.stet defines the slow way, in floating point, and the proofs take Stet's own library, such as its sort, as correct.
 - Everything that's returned is a real peak, returned once, in order, and at least as prominent as you asked.
 - Its prominence, edges and width are what a walk outward from it gives, an item at a time.
+- Of two equally high peaks, the later is never more prominent than the drop to the lowest score between them.
 - No measurement is NaN or infinite, even for the largest and smallest floats. A prominence is above 0, each edge lies between the top and that end of the sequence, and a width is between `last - first` and the distance from end to end.
 - Returned peaks are at least `min_distance` apart. A peak is missing only if it's under the threshold, or too near a returned peak that outranks it.
 - Raising the threshold only removes the peaks that fall under it, with or without spacing. The rest stay the same to the last bit.

@@ -110,6 +110,11 @@ pub fn find_in_scores(scores: [F64], options: Options = Options {}) -> List<Peak
     }
   }
 
+  // One summit isn't reported twice at its full prominence.
+  claim if succeeds {
+    every peak in result { is_limited_by_twins(peak, scores) }
+  }
+
   // However extreme the scores are, no measurement is NaN, infinite or outside the sequence.
   claim if succeeds {
     every peak in result { is_in_range(peak, scores.size) }
@@ -133,6 +138,10 @@ pub fn find_in_scores(scores: [F64], options: Options = Options {}) -> List<Peak
   found = with_widths(scores, selection.select(all, options.min_prominence, options.min_distance))
   prove every peak in found { is_in_range(peak, scores.size) } by {
     true_peaks_are_in_range(peak, scores, options.ends)
+  }
+
+  prove every peak in found { is_limited_by_twins(peak, scores) } by {
+    true_peaks_are_limited_by_twins(peak, scores, options.ends)
   }
 
   found
@@ -233,6 +242,16 @@ spec fn is_in_range(peak: Peak, size: Size) -> Bool {
     and 0.0 <= peak.left_edge <= F64(peak.first)
     and F64(peak.last) <= peak.right_edge <= F64(size - 1)
     and F64(peak.last - peak.first) <= peak.width <= F64(size - 1)
+}
+
+// Whether a peak is no more prominent than the deepest drop between it and any earlier score that's
+// just as high. This doesn't mention the slow walk, so that it can't share a mistake in it.
+spec fn is_limited_by_twins(peak: Peak, scores: [F64]) -> Bool {
+  peak.first < scores.size and every twin in 0..peak.first {
+    if scores[twin] == scores[peak.first] {
+      any dip in twin + 1..peak.first { peak.prominence <= scores[peak.first] - scores[dip] }
+    }
+  }
 }
 
 // Whether a top was found, is under the threshold, or is too near a found peak that outranks it.

@@ -85,6 +85,19 @@ proof fn true_peaks_are_in_range(peak: Peak, scores: [F64], ends: Ends) {
   sum_is_between(left, at - peak.first, at, right, peak.last - at, scores.size - 1 - at)
 }
 
+proof fn true_peaks_are_limited_by_twins(peak: Peak, scores: [F64], ends: Ends) {
+  require scores.size <= 1 << 48, are_finite(scores), is_true_peak(peak, scores, ends)
+  claim is_limited_by_twins(peak, scores)
+
+  prove every twin in 0..peak.first {
+    if scores[twin] == scores[peak.first] {
+      any dip in twin + 1..peak.first { peak.prominence <= scores[peak.first] - scores[dip] }
+    }
+  } by {
+    rules.twin_limits_prominence(scores, twin, peak.first, ends)
+  }
+}
+
 // Rounding can't carry a result past a whole number, since those of this size are exact.
 proof fn sum_is_between(a: F64, a_low: Int, a_high: Int, b: F64, b_low: Int, b_high: Int) {
   require 0 <= a_low <= a_high <= 1 << 48, F64(a_low) <= a <= F64(a_high)

@@ -21,6 +21,32 @@ pub proof fn tops_are_prominent(scores: [F64], first: Int, last: Int, ends: Ends
   prove if right < height { height - right > 0.0 }
 }
 
+pub proof fn twin_limits_prominence(scores: [F64], twin: Int, first: Int, ends: Ends) {
+  require are_finite(scores), 0 <= twin < first < scores.size
+  require scores[twin] == scores[first], scores[first - 1] < scores[first]
+  claim any dip in twin + 1..first {
+    slow_prominence(scores, first, ends) <= scores[first] - scores[dip]
+  }
+
+  height = scores[first]
+  stops_by_twin(scores, twin, first - 1, height)
+  lowest_left_is_a_score(scores, first - 2, height)
+  lowest_right_is_a_score(scores, first + 1, height)
+  left = walk_left(scores, first - 1, height)
+  prove left.lowest < height
+  prove slow_prominence(scores, first, ends) <= height - left.lowest
+}
+
+// A walk to the left gets no further than a score that's level with its height.
+proof fn stops_by_twin(scores: [F64], twin: Int, at: Int, height: F64) {
+  require 0 <= twin <= at < scores.size, scores[twin] == height
+  claim walk_left(scores, at, height).meets_higher
+  claim walk_left(scores, at, height).lowest == height
+    or any dip in twin + 1..=at { identical(scores[dip], walk_left(scores, at, height).lowest) }
+
+  if twin < at { stops_by_twin(scores, twin, at - 1, height) }
+}
+
 // A walk to the right sees the same from anywhere on a flat top.
 proof fn crosses_top(scores: [F64], from: Int, to: Int, height: F64) {
   require height.is_finite(), 0 <= from <= to < scores.size

@@ -1,5 +1,7 @@
 // Of two equally high peaks, the earlier one counts as the higher.
+import math { tau }
 import peaks { Ends, Options, Peak }
+import random
 
 fn search(levels: [Int], options: Options = Options {}) -> List<Peak> {
   peaks.find(levels, level => F64(level), options)
@@ -59,4 +61,31 @@ test "the two zeros tie, but scores that differ in their last bit don't" {
 
   above = F64.from_bits((5.0).bits() + 1)
   expect summary(peaks.find_in_scores([0.0, 5.0, 3.0, above, 0.0])) == [(1, 2.0), (3, above)]
+}
+
+type Level = Int where 0 <= it <= 4
+
+test "a later twin is never more prominent than the drop between the two" (
+  levels: List<Level>,
+  ends: Ends,
+) {
+  found = search(levels.map(level => Int(level)), Options { ends })
+  for k, later in found {
+    height = levels[later.position]
+    for earlier in found[..k] {
+      if levels[earlier.position] != height { continue }
+      dip = levels[earlier.last..later.first].min() else panic("two peaks have a gap")
+      expect later.prominence <= F64(height - dip)
+    }
+  }
+}
+
+test "a threshold leaves one summit for each climb of a rough ride, recorded to the metre" {
+  var rng = random.new(each(1..=10))
+  altitudes = List.filled_by(10_001, at => {
+    (500.0 - 300.0 * (F64(at) * tau / 2000.0).cos() + rng.float()).round()
+  })
+
+  found = peaks.find_in_scores(altitudes, Options { min_prominence: 100.0, ends: each(Ends.all) })
+  expect found.map(peak => peak.position / 2000) == [0, 1, 2, 3, 4]
 }

@@ -93,7 +93,7 @@ Two loops that could make a search quadratic are bounded, by counting the calls 
 - Apart from its sort, spacing compares positions at most four times as often as there are peaks.
 
 ## What's only tested
-- That a whole search, and `ranked`, don't take quadratic time. They're run on 300,000 scores, in shapes that make simpler methods for flat tops, prominence, sorting, spacing and edges run out of steps. The times and memory under Speed were measured by hand, and no test checks them.
+- That a whole search, and `ranked`, don't take quadratic time. They're run on 300,000 scores or more, in shapes that make simpler methods for flat tops, prominence, sorting, spacing and edges run out of steps or time. Those include both kinds of `ends`, and scores near -2,000,000,000. But tests can't try every range of scores, so slow work outside the two counted loops could still go unnoticed. The times and memory under Speed were measured by hand, and no test checks them.
 - That `width` is `right_edge - left_edge`, apart from rounding.
 - The default options, and the wording of each `Problem`.
 - That a program which says `must terminate` and `must only panic explicitly` can import the package. Stet refuses one that says `must not panic`, since the proof that a search never panics doesn't carry over to an importer.

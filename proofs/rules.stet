@@ -8,8 +8,6 @@ pub proof fn tops_are_prominent(scores: [F64], first: Int, last: Int, ends: Ends
 
   height = scores[first]
   crosses_top(scores, first, last, height)
-  lowest_left_is_a_score(scores, first - 2, height)
-  lowest_right_is_a_score(scores, last + 2, height)
   lowest_left_is_a_score(scores, first - 1, height)
   lowest_right_is_a_score(scores, last + 1, height)
   left = walk_left(scores, first - 1, height).lowest
@@ -30,7 +28,6 @@ pub proof fn twin_limits_prominence(scores: [F64], twin: Int, first: Int, ends: 
 
   height = scores[first]
   stops_by_twin(scores, twin, first - 1, height)
-  lowest_left_is_a_score(scores, first - 2, height)
   lowest_right_is_a_score(scores, first + 1, height)
   left = walk_left(scores, first - 1, height)
   prove left.lowest < height

@@ -144,6 +144,11 @@ pub fn find_in_scores(scores: [F64], options: Options = Options {}) -> List<Peak
     true_peaks_are_limited_by_twins(peak, scores, options.ends)
   }
 
+  // Every top is a candidate. Without this step, the proof needs a much longer search.
+  prove every each in all {
+    is_accounted_for(each.top.first, each.top.last, found, scores, options)
+  }
+
   found
 }
 

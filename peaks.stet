@@ -110,7 +110,7 @@ pub fn find_in_scores(scores: [F64], options: Options = Options {}) -> List<Peak
     }
   }
 
-  // One summit isn't reported twice at its full prominence.
+  // The later of two equally high peaks is no more prominent than the drop between them.
   claim if succeeds {
     every peak in result { is_limited_by_twins(peak, scores) }
   }

@@ -46,7 +46,7 @@ test "an edge is found quickly beyond many dips of different depths" {
 }
 
 // A peak within another's width is under half as prominent, so few peaks can share an item. It
-// takes a much longer sequence for a walk to each edge to run out of steps.
+// takes a much longer sequence for a walk to each edge to run out of time.
 test "edges are found quickly when many peaks are wide" {
   found = peaks.find_in_scores(scores_of(:fading_comb, 10_000_000))
   expect found.size == 1200 and found.all(peak => peak.width > 9_997_000.0)

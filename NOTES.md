@@ -4,19 +4,26 @@
 None.
 
 ## Rules that must always hold
+These hold for every search, with or without coordinates.
+
 1. Every peak is found, and nothing else is. A flat top counts once.
 2. A peak's prominence is what I'd get by walking outward from it the slow way. Of two equally high peaks, the earlier counts as the higher: a walk to the left from a top stops at a score that's at least as high, and a walk to the right only at one that's higher. A flat top is never its own higher ground.
 3. Raising the prominence threshold only removes peaks, with or without spacing. The survivors keep their positions and measurements.
-4. No two peaks that I get are closer than the distance I asked for, and a peak only loses its place to a kept one that outranks it.
+4. No two peaks that I get are closer than the distance I asked for, and a peak only loses its place to a kept one that outranks it. With coordinates, the distance between two peaks is the larger location minus the smaller, with no allowance for rounding.
 5. Valleys are exactly the peaks of the negated scores, and bad input is refused in the same way by every search.
-6. Finding all the prominences takes linear time, whatever the shape and range of the data, and with either `ends`. So does spacing, apart from its sort.
-7. A bad score is reported, and never turns into a wrong peak or a measurement that isn't a number.
-8. My scoring function is called once for each item, in order, until it fails.
+6. Finding all the prominences takes linear time, whatever the shape and range of the data, and with either `ends`. So does spacing, apart from its sort. Coordinates add only linear work.
+7. A bad score or coordinate is reported, and never turns into a wrong peak or a measurement that isn't a number.
+8. My scoring function is called once for each item, in order, and any coordinate function once straight after it, until either fails.
 9. Of two equally high peaks, the later is never more prominent than the drop to the lowest score between them.
+10. With no spacing, coordinates never change which peaks are found, or their prominences.
+11. No measurement is NaN or infinite, and no width is negative. A peak's location and centre lie between its edges, and the edges lie within the coordinates' range, ends included.
+12. A program that uses the searches without coordinates goes on working unedited, with the same answers and speed.
 
 ## Other rules that a user would notice
-- A `min_distance` of 1 or less, even a negative one, asks for no spacing. A negative `min_prominence` keeps every peak.
-- Spacing is measured between positions, so two wide flat tops can be closer than `min_distance` at their rims.
+- Without coordinates, a `min_distance` of 1 or less, even a negative one, asks for no spacing. With them, 0 or less does. A negative `min_prominence` keeps every peak.
+- Spacing is measured between positions, or with coordinates between locations, so two wide flat tops can be closer than `min_distance` at their rims.
 - A peak that's left out still shapes the prominence and width of the others.
 - Only exactly equal scores tie. 0.0 and -0.0 are the same score, and so are two integers above 2^53 that round to the same F64.
-- If several things are wrong, the scoring function's failure comes first, then a NaN threshold, then a bad score, and then the range.
+- If several things are wrong, the failure of a function of mine comes first. Then come a NaN threshold, a NaN distance, lists of different lengths, a bad score, the scores' range, the earliest bad coordinate, and the coordinates' range.
+- 0.0 and -0.0 are the same coordinate, so they neither set a direction nor turn back.
+- An edge is found in items, as an F64, and then turned into a coordinate. So its rounding is a share of the step that it lies in: about 1e-16 of it for each item in the sequence.

@@ -10,7 +10,7 @@ import ./rules {
 }
 import ./prominence
 import ./selection { Candidate }
-import ./tops
+import ./tops { Top }
 import ./width
 
 pub type Ends = tops.Ends
@@ -134,8 +134,8 @@ pub fn find_in_scores(scores: [F64], options: Options = Options {}) -> List<Peak
   if options.min_prominence.is_nan() { fail :threshold_is_nan }
   check_scores(scores)
 
-  all = candidates(scores, options.ends)
-  found = with_widths(scores, selection.select(all, options.min_prominence, options.min_distance))
+  all = candidates(scores, options.ends, top => F64(top.middle()))
+  found = with_widths(scores, selection.select(all, options.min_prominence, options.spacing()))
   prove every peak in found { is_in_range(peak, scores.size) } by {
     true_peaks_are_in_range(peak, scores, options.ends)
   }
@@ -166,12 +166,17 @@ pub fn ranked(peaks: [Peak]) -> List<Peak> {
   peaks.sorted_by(peak => (-peak.prominence, peak.position))
 }
 
-fn candidates(scores: [F64], ends: Ends) -> List<Candidate> {
+// Positions always differ by at least 1, so that distance needs no spacing, and no sort.
+fn Options.spacing(self) -> F64 {
+  if @min_distance <= 1 { 0.0 } else { F64(@min_distance) }
+}
+
+fn candidates(scores: [F64], ends: Ends, locate: pure fn(Top) -> F64) -> List<Candidate> {
   proved require are_finite(scores) and differences_fit(scores)
   claim every each in result { is_positive(each.prominence) }
   claim every each in result {
     is_top(scores, each.top.first, each.top.last, ends)
-      and each.position == (each.top.first + each.top.last) / 2
+      and identical(each.location, locate(each.top))
       and each.prominence == slow_prominence(scores, each.top.first, ends)
   }
 
@@ -184,7 +189,7 @@ fn candidates(scores: [F64], ends: Ends) -> List<Candidate> {
   }
 
   claim every j in 0..result.size {
-    every i in 0..j { result[i].position < result[j].position }
+    every i in 0..j { result[i].top.last < result[j].top.first }
   }
 
   found = tops.find(scores, ends)
@@ -195,7 +200,7 @@ fn candidates(scores: [F64], ends: Ends) -> List<Candidate> {
 
   List.filled_by(found.size, k => Candidate {
     top: found[k],
-    position: found[k].middle(),
+    location: locate(found[k]),
     prominence: prominences[k],
   })
 }
@@ -203,13 +208,13 @@ fn candidates(scores: [F64], ends: Ends) -> List<Candidate> {
 fn with_widths(scores: [F64], chosen: [Candidate]) -> List<Peak> {
   proved require are_finite(scores) and selection.is_left_to_right(chosen)
   proved require every each in chosen {
-    each.position < scores.size and is_positive(each.prominence)
+    each.top.middle() < scores.size and is_positive(each.prominence)
   }
 
   claim result.size == chosen.size
   claim every k, each in chosen { identical(result[k], measured(scores, each)) }
 
-  positions = chosen.map(candidate => candidate.position)
+  positions = chosen.map(candidate => candidate.top.middle())
   reaches = width.measure(scores, positions, chosen.map(candidate => candidate.prominence))
   List.filled_by(chosen.size, k => Peak {
     position: positions[k],
@@ -281,9 +286,10 @@ spec fn is_accounted_for(
 
 // A peak's measurements depend on the scores alone, and not on which other peaks were kept.
 spec fn measured(scores: [F64], candidate: Candidate) -> Peak {
-  require candidate.position < scores.size <= 1 << 56
+  require candidate.top.middle() < scores.size <= 1 << 56
 
-  Candidate { top, position, prominence: rise } = candidate
+  Candidate { top, prominence: rise, .. } = candidate
+  position = top.middle()
   left = slow_reach_left(scores, position, rise, position)
   right = slow_reach_right(scores, position, rise, position)
   Peak {

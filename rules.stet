@@ -103,3 +103,8 @@ pub spec fn slow_reach_right(scores: [F64], peak: Int, prominence: F64, at: Int)
 }
 
 pub spec fn is_positive(prominence: F64) -> Bool { prominence.is_finite() and prominence > 0.0 }
+
+// The distance between two locations is the larger minus the smaller.
+pub spec fn gap(a: F64, b: F64) -> F64 {
+  if a < b { b - a } else { a - b }
+}

@@ -2,26 +2,29 @@
 
 part proofs/selection
 
+import ./rules { gap }
 import ./tops { Top }
 
-// A peak whose width hasn't been measured yet, since it may still be left out.
-pub data Candidate { top: Top, position: Size, prominence: F64 }
+// A peak whose width hasn't been measured yet, since it may still be left out. Its location is in
+// the units of the minimum distance.
+pub data Candidate { top: Top, location: F64, prominence: F64 }
 
 // The candidates come in from left to right, and those that are kept stay in that order.
-internal fn select(all: [Candidate], min_prominence: F64, min_distance: Int) -> List<Candidate> {
-  proved require is_left_to_right(all)
+internal fn select(all: [Candidate], min_prominence: F64, min_distance: F64) -> List<Candidate> {
+  proved require is_left_to_right(all) and are_lined_up(all) and not min_distance.is_nan()
   claim is_selection(result, all, min_prominence, min_distance)
 
   // Only a peak that's at least as prominent can crowd another out, so applying the threshold
   // first gives the same answer as applying it last, with less to sort.
   prominent = all.filter(candidate => candidate.prominence >= min_prominence)
-  if min_distance <= 1 { prominent } else { spaced(prominent, min_distance) }
+  if min_distance <= 0.0 { prominent } else { spaced(prominent, min_distance) }
 }
 
 // Goes through the candidates from the most prominent down, and lets each one that still has its
 // place crowd out its neighbors. At most two kept peaks are near any other, so apart from the sort
 // this is linear.
-fn spaced(candidates: [Candidate], min_distance: Int) -> List<Candidate> {
+fn spaced(candidates: [Candidate], min_distance: F64) -> List<Candidate> {
+  proved require are_lined_up(candidates) and min_distance > 0.0
   proved require is_left_to_right(candidates)
     and every each in candidates { not each.prominence.is_nan() }
   claim is_left_to_right(result) and are_apart(result, min_distance)
@@ -104,8 +107,9 @@ fn marked(candidates: [Candidate], is_kept: [Bool]) -> List<Candidate> {
   kept
 }
 
-fn crowd_out(candidates: [Candidate], winner: Size, min_distance: Int, edit is_kept: [Bool]) {
-  proved require is_left_to_right(candidates)
+fn crowd_out(candidates: [Candidate], winner: Size, min_distance: F64, edit is_kept: [Bool]) {
+  proved require are_lined_up(candidates)
+    and min_distance > 0.0
     and winner < candidates.size
     and is_kept.size == candidates.size
   claim every k in 0..candidates.size {
@@ -117,25 +121,25 @@ fn crowd_out(candidates: [Candidate], winner: Size, min_distance: Int, edit is_k
   // It only looks at the near candidates, and at one more on each side.
   claim is_far.calls.size <= crowd_size(candidates, candidates[winner], min_distance) + 2
 
-  position = candidates[winner].position
+  location = candidates[winner].location
   for k in reverse 0..winner {
     invariant is_far.calls.size == winner - k
     invariant crowd_size(candidates[k..winner], candidates[winner], min_distance) == winner - k
 
-    if is_far(candidates[k].position, position, min_distance) { break }
+    if is_far(candidates[k].location, location, min_distance) { break }
     is_kept[k] = false
   }
 
   for k in winner + 1..candidates.size {
     invariant is_far.calls.size <= crowd_size(candidates[..k], candidates[winner], min_distance) + 1
 
-    if is_far(position, candidates[k].position, min_distance) { break }
+    if is_far(candidates[k].location, location, min_distance) { break }
     is_kept[k] = false
   }
 }
 
 // This is a function so that a claim can count the comparisons.
-fn is_far(earlier: Size, later: Size, min_distance: Int) -> Bool { later - earlier >= min_distance }
+fn is_far(a: F64, b: F64, min_distance: F64) -> Bool { max(a, b) - min(a, b) >= min_distance }
 
 // The claims above are written in these terms.
 
@@ -144,7 +148,7 @@ pub spec fn is_selection(
   kept: [Candidate],
   all: [Candidate],
   min_prominence: F64,
-  min_distance: Int,
+  min_distance: F64,
 ) -> Bool {
   is_left_to_right(kept)
     and are_apart(kept, min_distance)
@@ -158,34 +162,45 @@ pub spec fn is_selection(
 
 pub spec fn is_left_to_right(candidates: [Candidate]) -> Bool {
   every j in 0..candidates.size {
-    every i in 0..j { candidates[i].position < candidates[j].position }
+    every i in 0..j { candidates[i].top.middle() < candidates[j].top.middle() }
   }
 }
 
-spec fn are_apart(candidates: [Candidate], min_distance: Int) -> Bool {
+// Whether the locations are finite, and either never fall or never rise.
+pub spec fn are_lined_up(candidates: [Candidate]) -> Bool {
+  (every each in candidates { each.location.is_finite() })
+    and ((every j in 0..candidates.size {
+      every i in 0..j { candidates[i].location <= candidates[j].location }
+    })
+      or every j in 0..candidates.size {
+        every i in 0..j { candidates[i].location >= candidates[j].location }
+      })
+}
+
+spec fn are_apart(candidates: [Candidate], min_distance: F64) -> Bool {
   every j in 0..candidates.size {
     every i in 0..j { not is_near(candidates[i], candidates[j], min_distance) }
   }
 }
 
-spec fn is_crowded_out(loser: Candidate, kept: [Candidate], min_distance: Int) -> Bool {
+spec fn is_crowded_out(loser: Candidate, kept: [Candidate], min_distance: F64) -> Bool {
   any winner in kept { crowds(winner, loser, min_distance) }
 }
 
-spec fn crowds(winner: Candidate, loser: Candidate, min_distance: Int) -> Bool {
+spec fn crowds(winner: Candidate, loser: Candidate, min_distance: F64) -> Bool {
   outranks(winner, loser) and is_near(winner, loser, min_distance)
 }
 
 spec fn outranks(a: Candidate, b: Candidate) -> Bool {
-  a.prominence > b.prominence or (a.prominence == b.prominence and a.position < b.position)
+  a.prominence > b.prominence or (a.prominence == b.prominence and a.top.middle() < b.top.middle())
 }
 
-spec fn is_near(a: Candidate, b: Candidate, min_distance: Int) -> Bool {
-  a.position - b.position < min_distance and b.position - a.position < min_distance
+spec fn is_near(a: Candidate, b: Candidate, min_distance: F64) -> Bool {
+  gap(a.location, b.location) < min_distance
 }
 
 // How many of the candidates are near the winner, which may itself be one of them.
-spec fn crowd_size(candidates: [Candidate], winner: Candidate, min_distance: Int) -> Int {
+spec fn crowd_size(candidates: [Candidate], winner: Candidate, min_distance: F64) -> Int {
   candidates.count(each => is_near(each, winner, min_distance))
 }
 

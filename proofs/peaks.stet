@@ -15,11 +15,16 @@ pub proof fn raising_the_threshold_only_removes_peaks(
   }
 
   if are_finite(scores) and differences_fit(scores) {
-    all = candidates(scores, options.ends)
-    many = selection.select(all, options.min_prominence, options.min_distance)
-    few = selection.select(all, higher, options.min_distance)
+    all = candidates(scores, options.ends, top => F64(top.middle()))
+    many = selection.select(all, options.min_prominence, options.spacing())
+    few = selection.select(all, higher, options.spacing())
     selection.higher_threshold_filters(
-      all, many, few, options.min_prominence, higher, options.min_distance,
+      all,
+      many,
+      few,
+      options.min_prominence,
+      higher,
+      options.spacing(),
     )
     measuring_commutes_with_filtering(
       scores,
@@ -43,11 +48,11 @@ proof fn measuring_commutes_with_filtering(
   require scores.size <= 1 << 56, identical(few, many.filter(each => each.prominence >= threshold))
   require before.size == many.size, after.size == few.size
   require every k, each in many {
-    each.position < scores.size and identical(before[k], measured(scores, each))
+    each.top.middle() < scores.size and identical(before[k], measured(scores, each))
   }
 
   require every k, each in few {
-    each.position < scores.size and identical(after[k], measured(scores, each))
+    each.top.middle() < scores.size and identical(after[k], measured(scores, each))
   }
 
   claim identical(after, before.filter(peak => peak.prominence >= threshold))

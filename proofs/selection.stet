@@ -7,7 +7,7 @@ pub proof fn higher_threshold_filters(
   few: [Candidate],
   low: F64,
   high: F64,
-  min_distance: Int,
+  min_distance: F64,
 ) {
   require is_left_to_right(all), low <= high
   require is_selection(many, all, low, min_distance), is_selection(few, all, high, min_distance)
@@ -24,7 +24,7 @@ pub proof fn higher_threshold_filters(
     same_fate(each, all, many, few, low, high, min_distance)
   }
 
-  same_members_sorted(few, survivors, (a, b) => a.position < b.position)
+  same_members_sorted(few, survivors, (a, b) => a.top.middle() < b.top.middle())
 }
 
 // A candidate that meets both thresholds is kept under both or neither. Its fate only depends on
@@ -36,7 +36,7 @@ proof fn same_fate(
   few: [Candidate],
   low: F64,
   high: F64,
-  min_distance: Int,
+  min_distance: F64,
 ) {
   require has(all, candidate), low <= high <= candidate.prominence
   require is_selection(many, all, low, min_distance), is_selection(few, all, high, min_distance)
@@ -60,17 +60,23 @@ proof fn rank_is_better(winner: Candidate, loser: Candidate, all: [Candidate]) {
   if all.size > 0 { rank_is_better(winner, loser, all[..all.size - 1]) }
 }
 
-spec fn is_clear_of(candidate: Candidate, winners: [Candidate], min_distance: Int) -> Bool {
+spec fn is_clear_of(candidate: Candidate, winners: [Candidate], min_distance: F64) -> Bool {
   every winner in winners { not is_near(candidate, winner, min_distance) }
 }
 
 // Each candidate has two sides, and a side is covered once a winner is near on that side.
-spec fn covered_sides(candidates: [Candidate], winners: [Candidate], min_distance: Int) -> Int {
+spec fn covered_sides(candidates: [Candidate], winners: [Candidate], min_distance: F64) -> Int {
   claim 0 <= result <= 2 * candidates.size
 
   last = candidates.last() else return 0
-  on_left = any winner in winners { 0 <= last.position - winner.position < min_distance }
-  on_right = any winner in winners { 0 < winner.position - last.position < min_distance }
+  on_left = any winner in winners {
+    winner.location <= last.location and is_near(last, winner, min_distance)
+  }
+
+  on_right = any winner in winners {
+    last.location < winner.location and is_near(last, winner, min_distance)
+  }
+
   covered_sides(candidates[..candidates.size - 1], winners, min_distance)
     + Int(on_left)
     + Int(on_right)
@@ -81,7 +87,7 @@ proof fn winner_covers_new_sides(
   candidates: [Candidate],
   winners: [Candidate],
   winner: Candidate,
-  min_distance: Int,
+  min_distance: F64,
 ) {
   require is_clear_of(winner, winners, min_distance)
   claim covered_sides(candidates, winners + [winner], min_distance)

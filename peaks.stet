@@ -2,12 +2,13 @@
 
 pub module
 
-part proofs/peaks
+part on_axis, proofs/peaks
 
 import ./rules {
   are_finite, differences_fit, is_positive, is_top, slow_prominence, slow_reach_left,
   slow_reach_right,
 }
+import ./axis
 import ./prominence
 import ./selection { Candidate }
 import ./tops { Top }

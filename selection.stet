@@ -3,6 +3,7 @@
 part proofs/selection
 
 import ./rules { gap }
+import ./axis
 import ./tops { Top }
 
 // A peak whose width hasn't been measured yet, since it may still be left out. Its location is in
@@ -139,7 +140,7 @@ fn crowd_out(candidates: [Candidate], winner: Size, min_distance: F64, edit is_k
 }
 
 // This is a function so that a claim can count the comparisons.
-fn is_far(a: F64, b: F64, min_distance: F64) -> Bool { max(a, b) - min(a, b) >= min_distance }
+fn is_far(a: F64, b: F64, min_distance: F64) -> Bool { axis.distance(a, b) >= min_distance }
 
 // The claims above are written in these terms.
 

@@ -30,7 +30,34 @@ pub data AxisPeak {
   centre: F64,
 }
 
-// Returns the peaks of a list of scores that each have a coordinate, in the order of the lists.
+// Returns the peaks in the items' order. For each item in turn, it calls score once, and then
+// coordinate once.
+pub fn find_on_axis<T, E>(
+  items: [T],
+  score: fn(T) -> F64 fails E,
+  coordinate: fn(T) -> F64 fails E,
+  options: AxisOptions = AxisOptions {},
+) -> List<AxisPeak> fails Problem | AxisProblem | E {
+  var scores = List<F64>(), coordinates = List<F64>()
+  for item in items {
+    scores.push(score(item))
+    coordinates.push(coordinate(item))
+  }
+
+  find_in_scores_on_axis(scores, coordinates, options)
+}
+
+// Returns the peaks of the negated scores, at the same coordinates.
+pub fn find_valleys_on_axis<T, E>(
+  items: [T],
+  score: fn(T) -> F64 fails E,
+  coordinate: fn(T) -> F64 fails E,
+  options: AxisOptions = AxisOptions {},
+) -> List<AxisPeak> fails Problem | AxisProblem | E {
+  find_on_axis(items, item => -score(item), coordinate, options)
+}
+
+// The same as find_on_axis, for a sequence that's already a list of scores and one of coordinates.
 pub fn find_in_scores_on_axis(
   scores: [F64],
   coordinates: [F64],
@@ -45,6 +72,11 @@ pub fn find_in_scores_on_axis(
   all = candidates(scores, options.ends, top => location_of(top, coordinates))
   chosen = selection.select(all, options.min_prominence, options.min_distance)
   with_widths(scores, chosen).map(peak => placed(peak, coordinates))
+}
+
+// The same as ranked, for peaks on an axis.
+pub fn ranked_on_axis(peaks: [AxisPeak]) -> List<AxisPeak> {
+  peaks.sorted_by(peak => (-peak.prominence, peak.position))
 }
 
 fn location_of(top: Top, coordinates: [F64]) -> F64 {

@@ -88,3 +88,36 @@ test "coordinates may be too large to add" {
   expect positions(found) == [1]
   expect_about(found[0], [1.3e308, 1.1e308, 1.5e308, 4e307, 1.3e308])
 }
+
+test "the valleys of a complete sequence may lie at its ends" {
+  route = [(1.0, 0.0), (5.0, 10.0), (9.0, 30.0), (3.0, 40.0)]
+  options = AxisOptions { ends: :complete }
+  found = peaks.find_valleys_on_axis(route, point => point.0, point => point.1, options)
+  expect found.map(peak => (peak.position, peak.prominence)) == [(0, 8.0), (3, 6.0)]
+  expect found.map(measurements) == [[0.0, 0.0, 10.0, 10.0, 5.0], [40.0, 35.0, 40.0, 5.0, 37.5]]
+}
+
+test "by default, every search on an axis keeps faint and close peaks, and leaves out the ends" {
+  scores = [9.0, 0.0, 1e-300, 0.0, 5.0, 0.0, 9.0]
+  found = each(
+    peaks.find_in_scores_on_axis(scores, [1.0; 7]),
+    peaks.find_on_axis(scores, score => score, _ => 1.0),
+    peaks.find_valleys_on_axis(scores, score => -score, _ => 1.0),
+  )
+
+  expect positions(found) == [2, 4]
+}
+
+test "peaks on an axis are ranked by prominence" {
+  expect positions(peaks.ranked_on_axis(three_peaks())) == [5, 7, 1]
+}
+
+test "a tie goes to the earlier item, even on a falling axis" {
+  scores = [0.0, 5.0, 0.0, 5.0, 0.0]
+  coordinates = [4.0, 3.0, 2.0, 1.0, 0.0]
+  found = peaks.find_in_scores_on_axis(scores, coordinates)
+  expect positions(peaks.ranked_on_axis(found.reversed())) == [1, 3]
+
+  spaced = peaks.find_in_scores_on_axis(scores, coordinates, AxisOptions { min_distance: 3.0 })
+  expect positions(spaced) == [1]
+}

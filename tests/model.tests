@@ -1,6 +1,6 @@
 // Compares the package with a slow version that's written from the spec and shares none of its
 // code.
-import peaks { Ends, Options }
+import peaks { AxisOptions, AxisProblem, Ends, Options }
 import random
 
 data Found { position: Int, first: Int, last: Int, prominence: F64 }
@@ -52,7 +52,7 @@ fn slow_peaks(scores: [F64], options: Options) -> List<Found> {
 }
 
 // Keeps the best peak that's left and discards those near it, until none are left.
-fn slow_spacing(found: [Found], min_distance: Int) -> List<Found> {
+fn slow_spacing(found: [Found], are_apart: fn(Found, Found) -> Bool) -> List<Found> {
   var waiting = copy found, kept = List<Found>()
   while not waiting.is_empty() {
     var best = 0
@@ -62,7 +62,7 @@ fn slow_spacing(found: [Found], min_distance: Int) -> List<Found> {
 
     winner = waiting.remove(best)
     kept.push(winner)
-    waiting.retain(peak => (peak.position - winner.position).abs() >= min_distance)
+    waiting.retain(peak => are_apart(peak, winner))
   }
 
   found.filter(peak => kept.has(peak))
@@ -86,7 +86,10 @@ fn slow_edge(scores: [F64], peak: Found, step: Int) -> F64 {
 
 fn compare(scores: [F64], options: Options) {
   fast = peaks.find_in_scores(scores, options)
-  slow = slow_spacing(slow_peaks(scores, options), options.min_distance)
+  slow = slow_spacing(slow_peaks(scores, options), (a, b) => {
+    (a.position - b.position).abs() >= options.min_distance
+  })
+
   expect fast.map(peak => Found {
     position: peak.position,
     first: peak.first,
@@ -171,4 +174,140 @@ test "any floats agree with the slow way, or are refused" (
   } else {
     compare(scores, options)
   }
+}
+
+fn slow_location(coordinates: [F64], peak: Found) -> F64 {
+  (coordinates[peak.first] + coordinates[peak.last]) / 2.0
+}
+
+// Adds up as much of each step as lies before a place.
+fn slow_coordinate(coordinates: [F64], place: F64) -> F64 {
+  var total = coordinates[0]
+  for at in 1..coordinates.size {
+    total += (place - F64(at - 1)).clamp(0.0, 1.0) * (coordinates[at] - coordinates[at - 1])
+  }
+
+  total
+}
+
+// The coordinates have to be small and in quarters, so that locations are exact.
+fn compare_on_axis(scores: [F64], coordinates: [F64], options: AxisOptions) {
+  AxisOptions { min_prominence, min_distance, ends } = options
+  fast = peaks.find_in_scores_on_axis(scores, coordinates, options)
+
+  // The threshold comes last here, so this also tests that raising it only removes peaks.
+  spaced = slow_spacing(slow_peaks(scores, Options { ends }), (a, b) => {
+    (slow_location(coordinates, a) - slow_location(coordinates, b)).abs() >= min_distance
+  })
+
+  slow = spaced.filter(peak => peak.prominence >= min_prominence)
+  expect fast.map(peak => Found {
+    position: peak.position,
+    first: peak.first,
+    last: peak.last,
+    prominence: peak.prominence,
+  }) == slow
+
+  for k, peak in fast {
+    left = slow_coordinate(coordinates, slow_edge(scores, slow[k], -1))
+    right = slow_coordinate(coordinates, slow_edge(scores, slow[k], 1))
+    expect peak.location == slow_location(coordinates, slow[k])
+    expect peak.left_edge.is_near(left, 1e-11) and peak.right_edge.is_near(right, 1e-11)
+    expect peak.width.is_near((right - left).abs(), 1e-11)
+    expect peak.centre.is_near((left + right) / 2.0, 1e-11)
+  }
+}
+
+test "every five scores on three levels, with every three sizes of step, agree with the slow way" {
+  options = AxisOptions { min_distance: each(0.0, 0.25, 1.25), ends: each(Ends.all) }
+  direction = each(1.0, -1.0)
+  for steps in 0..81 {
+    var coordinates = [-0.5].list()
+    for at in 0..4 {
+      coordinates.push(coordinates[at] + direction * [0.0, 0.25, 1.0][steps / (3).pow(at) % 3])
+    }
+
+    for code in 0..243 {
+      compare_on_axis(List.filled_by(5, at => F64(code / (3).pow(at) % 3)), coordinates, options)
+    }
+  }
+}
+
+test "a long random walk with uneven steps agrees with the slow way" {
+  direction = each(1.0, -1.0)
+  var rng = random.new(each(1, 2, 3)), scores = [0.0].list(), coordinates = [-100.0].list()
+  for at in 0..800 {
+    scores.push(scores[at] + F64(rng.below(7) - 3))
+    coordinates.push(coordinates[at] + direction * F64(rng.below(3) * rng.below(8)) / 4.0)
+  }
+
+  compare_on_axis(scores, coordinates, AxisOptions {
+    min_prominence: each(0.0, 3.0),
+    min_distance: each(0.0, 0.5, 5.0, 60.0, F64.infinity()),
+    ends: each(Ends.all),
+  })
+}
+
+fn slow_problem(coordinates: [F64]) -> AxisProblem? {
+  for at, coordinate in coordinates {
+    if not coordinate.is_finite() { return :coordinate_not_finite(at) }
+    so_far = coordinates[..at + 1]
+    if not so_far.is_sorted() and not so_far.reversed().is_sorted() {
+      return :coordinate_turns_back(at)
+    }
+  }
+
+  overflows = coordinates.any(a => coordinates.any(b => not (a - b).is_finite()))
+  if overflows { :coordinates_too_far_apart } else { none }
+}
+
+// Expects the coordinates to be refused if they're bad, and otherwise to do no harm.
+fn try_coordinates(scores: [F64], coordinates: [F64], ends: Ends) {
+  found = peaks.find_in_scores_on_axis(scores, coordinates, AxisOptions {
+    ends,
+  }) catch AxisProblem(problem) {
+    expect slow_problem(coordinates) == problem
+    return
+  }
+
+  expect slow_problem(coordinates) is none
+  plain = peaks.find_in_scores(scores, Options { ends })
+  expect found.map(peak => (peak.position, peak.first, peak.last, peak.prominence))
+    == plain.map(peak => (peak.position, peak.first, peak.last, peak.prominence))
+
+  for peak in found {
+    expect peak.width.is_finite() and peak.width >= 0.0
+    for inner in [peak.location, peak.centre] {
+      row = [coordinates[0], peak.left_edge, inner, peak.right_edge, coordinates[scores.size - 1]]
+      expect row.all(place => place.is_finite()) and (row.is_sorted() or row.reversed().is_sorted())
+    }
+  }
+
+  best_only = AxisOptions { min_distance: F64.infinity(), ends }
+  expect peaks.find_in_scores_on_axis(scores, coordinates, best_only)
+    == peaks.ranked_on_axis(found).first_items(1)
+}
+
+test "every four extreme coordinates give measurements that are in range, or are refused" {
+  most = F64.max_value()
+  tiniest = F64.from_bits(1)
+  levels = [-most, -most / 2.0, -0.0, 0.0, tiniest, 3.0 * tiniest, most / 2.0, most]
+  scores = each([0.0, 3.0, 3.0, 1.0], [5.0, 0.0, 7.0, -4.0], [0.0, 9.0, 6.0, 7.0])
+  ends = each(Ends.all)
+  for code in 0..1 << 12 {
+    try_coordinates(scores, List.filled_by(4, at => levels[(code >> (3 * at)) & 7]), ends)
+  }
+}
+
+test "any coordinates give measurements that are in range, or are refused" (
+  items: List<(Level, Float)>,
+  ends: Ends,
+) {
+  scores = items.map(item => F64(item.0))
+  coordinates = items.map(item => item.1.value())
+  try_coordinates(scores, coordinates, ends)
+
+  rising = coordinates.filter(coordinate => coordinate.is_finite()).sorted()
+  try_coordinates(scores[..rising.size], rising, ends)
+  try_coordinates(scores[..rising.size], rising.reversed(), ends)
 }

@@ -1,5 +1,5 @@
 // Times the package on ten million scores, in shapes that make simpler methods quadratic.
-import peaks { Options }
+import peaks { AxisOptions, Options }
 import random
 
 type Shape =
@@ -57,16 +57,32 @@ fn scores_of(shape: Shape, size: Size) -> List<F64> {
   })
 }
 
+// Coordinates that rise by 1 for each item on average, and often repeat.
+fn uneven_coordinates(size: Size) -> List<F64> {
+  List.filled_by(size, at => F64(at / 4 * 4) + [0.0, 0.0, 0.5, 3.0][at % 4])
+}
+
 fn main() {
   for shape in Shape.all {
     scores = scores_of(shape, 10_000_000)
     for min_distance in [0, 1000] {
-      start = Clock.monotonic()
-      found = peaks.find_in_scores(scores, Options { min_distance })
-      elapsed = Clock.monotonic() - start
-      Console.print(
-        "{shape.name}, min_distance {min_distance}: {found.size} peaks in {elapsed.ms()} ms"
-      )
+      report("{shape.name}, min_distance {min_distance}", () => {
+        peaks.find_in_scores(scores, Options { min_distance }).size
+      })
+    }
+
+    coordinates = uneven_coordinates(scores.size)
+    for min_distance in [0.0, 1000.0] {
+      report("{shape.name} on an axis, min_distance {min_distance}", () => {
+        peaks.find_in_scores_on_axis(scores, coordinates, AxisOptions { min_distance }).size
+      })
     }
   }
+}
+
+fn report<E>(name: Str, count_peaks: fn() -> Int fails E) {
+  start = Clock.monotonic()
+  count = count_peaks()
+  elapsed = Clock.monotonic() - start
+  Console.print("{name}: {count} peaks in {elapsed.ms()} ms")
 }

@@ -62,3 +62,36 @@ test "the calls that score items are quick too" {
   expect peaks.find(scores, score => score).size == 149_999
   expect peaks.find_valleys(scores, score => -score).size == 149_999
 }
+
+test "a long saw is measured quickly on an axis" {
+  scores = scores_of(each(:rising_saw, :equal_saw, :rough_hill, :arched_comb), 300_000)
+  coordinates = each(uneven_coordinates(300_000), List.filled(300_000, 7.0))
+  (min_distance, kept) = each((0.0, 149_999), (F64.infinity(), 1))
+  expect peaks.find_in_scores_on_axis(scores, coordinates, AxisOptions { min_distance }).size
+    == kept
+}
+
+test "spacing on an axis is quick when it keeps many peaks, in either direction" {
+  scores = scores_of(each(:equal_saw, :growing_saw), 300_000)
+  direction = each(1.0, -1.0)
+
+  // The items come in groups that share a coordinate, and each group keeps one peak.
+  group = each(4, 100_000)
+  coordinates = List.filled_by(300_000, at => direction * F64(at / group))
+  found = peaks.find_in_scores_on_axis(scores, coordinates, AxisOptions { min_distance: 0.5 })
+  expect found.size == 300_000 / group
+}
+
+test "edges are placed quickly on an axis when many peaks are wide" {
+  scores = scores_of(:fading_comb, 10_000_000)
+  found = peaks.find_in_scores_on_axis(scores, uneven_coordinates(scores.size))
+  expect found.size == 1200 and found.all(peak => peak.width > 9_997_000.0)
+}
+
+test "the calls that score and rank items on an axis are quick too" {
+  scores = scores_of(:growing_saw, 300_000)
+  items = List.filled_by(scores.size, at => at)
+  found = peaks.find_on_axis(items, at => scores[at], at => F64(at))
+  expect found.size == 149_999 and peaks.ranked_on_axis(found) == found.reversed()
+  expect peaks.find_valleys_on_axis(items, at => -scores[at], at => F64(at)) == found
+}

@@ -6,12 +6,14 @@ test "the demo lists the route's summits and valleys" {
   expect code == 0
   expect stdout.out.utf8_lossy().lines() == [
     "Summits, most prominent first:",
-    "  km 22 at 1310 m: prominence 890 m, 2.7 km wide",
-    "  km 4 at 940 m: prominence 430 m, 4.6 km wide",
-    "  km 15 at 820 m: prominence 180 m, 3.4 km wide",
+    "  km 60.4 at 1310 m: prominence 890 m, 4.3 km wide",
+    // This one crowds out the summit at km 10.9.
+    "  km 9.0 at 940 m: prominence 430 m, 11.5 km wide",
+    "  km 43.5 at 820 m: prominence 180 m, 5.1 km wide",
     "Valleys, in the order they're ridden:",
-    "  km 0 at 420 m: prominence 890 m, 3.5 km wide",
-    "  km 9 at 510 m: prominence 430 m, 6.0 km wide",
-    "  km 18 at 640 m: prominence 180 m, 1.9 km wide",
+    "  km 0.0 at 420 m: prominence 890 m, 8.2 km wide",
+    "  km 10.2 at 880 m: prominence 55 m, 0.9 km wide",
+    "  km 30.0 at 510 m: prominence 430 m, 23.9 km wide",
+    "  km 53.4 at 640 m: prominence 180 m, 7.3 km wide",
   ]
 }

@@ -1,5 +1,7 @@
 // Checks a list of coordinates, and turns places among the items into coordinates.
 
+import ./rules { are_finite, are_in_order, gap, is_between, never_fall, never_rise, span_fits }
+
 // What can be wrong with a search on an axis, apart from its scores and its threshold.
 pub type AxisProblem =
   | distance_is_nan
@@ -24,9 +26,16 @@ pub AxisProblem is Shown {
 }
 
 internal fn check(coordinates: [F64]) fails AxisProblem {
+  claim succeeds == (are_in_order(coordinates) and span_fits(coordinates))
+  claim if fails problem { is_first_fault(problem, coordinates) }
+
   first = coordinates.first() else return
   var latest = first
   for at, coordinate in coordinates {
+    invariant identical(latest, coordinates[max(at - 1, 0)]) and are_finite(coordinates[..at])
+    invariant if first <= latest { never_fall(coordinates[..at]) }
+    invariant if first >= latest { never_rise(coordinates[..at]) }
+
     if not coordinate.is_finite() { fail :coordinate_not_finite(at) }
 
     // There's no direction until some coordinate has differed from the first.
@@ -55,5 +64,26 @@ internal fn distance(a: F64, b: F64) -> F64 { max(a, b) - min(a, b) }
 // The two products round separately, so their sum can land just outside the step. Without the
 // clamp, a place between two items at 7 could be at 7.000000000000001.
 fn part_way(from: F64, to: F64, share: F64) -> F64 {
+  claim if from.is_finite() and to.is_finite() and 0.0 <= share <= 1.0 {
+    is_between(result, from, to)
+  }
+
   ((1.0 - share) * from + share * to).clamp(min(from, to), max(from, to))
+}
+
+// Whether a problem says exactly what's first wrong with the coordinates.
+pub spec fn is_first_fault(problem: AxisProblem, coordinates: [F64]) -> Bool {
+  match problem {
+    :coordinate_not_finite(at) => {
+      at < coordinates.size and are_in_order(coordinates[..at]) and not coordinates[at].is_finite()
+    }
+    :coordinate_turns_back(at) => {
+      at < coordinates.size
+        and are_in_order(coordinates[..at])
+        and coordinates[at].is_finite()
+        and not are_in_order(coordinates[..at + 1])
+    }
+    :coordinates_too_far_apart => are_in_order(coordinates) and not span_fits(coordinates)
+    :distance_is_nan | :lengths_differ => false
+  }
 }

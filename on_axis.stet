@@ -69,7 +69,7 @@ pub fn find_in_scores_on_axis(
   check_scores(scores)
   axis.check(coordinates)
 
-  all = candidates(scores, options.ends, top => location_of(top, coordinates))
+  all = candidates_on_axis(scores, coordinates, options.ends)
   chosen = selection.select(all, options.min_prominence, options.min_distance)
   with_widths(scores, chosen).map(peak => placed(peak, coordinates))
 }
@@ -77,6 +77,22 @@ pub fn find_in_scores_on_axis(
 // The same as ranked, for peaks on an axis.
 pub fn ranked_on_axis(peaks: [AxisPeak]) -> List<AxisPeak> {
   peaks.sorted_by(peak => (-peak.prominence, peak.position))
+}
+
+fn candidates_on_axis(scores: [F64], coordinates: [F64], ends: Ends) -> List<Candidate> {
+  proved require are_finite(scores) and differences_fit(scores)
+  proved require coordinates.size == scores.size and are_in_order(coordinates)
+  claim are_the_tops(result, scores, ends) and selection.are_lined_up(result)
+  claim every each in result { identical(each.location, location_of(each.top, coordinates)) }
+
+  all = candidates(scores, ends, top => location_of(top, coordinates))
+  prove every each in all {
+    is_between(each.location, coordinates[each.top.first], coordinates[each.top.last])
+  }
+
+  prove if rules.never_fall(coordinates) { selection.run_upward(all) }
+  prove if rules.never_rise(coordinates) { selection.run_downward(all) }
+  all
 }
 
 fn location_of(top: Top, coordinates: [F64]) -> F64 {

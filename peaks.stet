@@ -5,8 +5,8 @@ pub module
 part on_axis, proofs/peaks
 
 import ./rules {
-  are_finite, differences_fit, is_positive, is_top, slow_prominence, slow_reach_left,
-  slow_reach_right,
+  are_finite, are_in_order, differences_fit, is_between, is_positive, is_top, slow_prominence,
+  slow_reach_left, slow_reach_right,
 }
 import ./axis
 import ./prominence
@@ -135,7 +135,8 @@ pub fn find_in_scores(scores: [F64], options: Options = Options {}) -> List<Peak
   if options.min_prominence.is_nan() { fail :threshold_is_nan }
   check_scores(scores)
 
-  all = candidates(scores, options.ends, top => F64(top.middle()))
+  all = candidates_by_position(scores, options.ends)
+  proof gaps_count_items(all, scores.size, options)
   found = with_widths(scores, selection.select(all, options.min_prominence, options.spacing()))
   prove every peak in found { is_in_range(peak, scores.size) } by {
     true_peaks_are_in_range(peak, scores, options.ends)
@@ -172,26 +173,25 @@ fn Options.spacing(self) -> F64 {
   if @min_distance <= 1 { 0.0 } else { F64(@min_distance) }
 }
 
+fn candidates_by_position(scores: [F64], ends: Ends) -> List<Candidate> {
+  proved require are_finite(scores) and differences_fit(scores)
+  claim are_the_tops(result, scores, ends) and selection.are_lined_up(result)
+  claim every each in result { identical(each.location, F64(each.top.middle())) }
+
+  all = candidates(scores, ends, top => F64(top.middle()))
+  prove every j in 0..all.size {
+    every i in 0..j { all[i].location <= all[j].location }
+  } by {
+    wholes_keep_order(all[i].top.middle(), all[j].top.middle())
+  }
+
+  all
+}
+
 fn candidates(scores: [F64], ends: Ends, locate: pure fn(Top) -> F64) -> List<Candidate> {
   proved require are_finite(scores) and differences_fit(scores)
-  claim every each in result { is_positive(each.prominence) }
-  claim every each in result {
-    is_top(scores, each.top.first, each.top.last, ends)
-      and identical(each.location, locate(each.top))
-      and each.prominence == slow_prominence(scores, each.top.first, ends)
-  }
-
-  claim every last in 0..scores.size {
-    every first in 0..=last {
-      if is_top(scores, first, last, ends) {
-        any each in result { each.top.first == first and each.top.last == last }
-      }
-    }
-  }
-
-  claim every j in 0..result.size {
-    every i in 0..j { result[i].top.last < result[j].top.first }
-  }
+  claim are_the_tops(result, scores, ends)
+  claim every each in result { identical(each.location, locate(each.top)) }
 
   found = tops.find(scores, ends)
   prominences = prominence.measure(scores, found.map(top => top.first), ends)
@@ -226,6 +226,25 @@ fn with_widths(scores: [F64], chosen: [Candidate]) -> List<Peak> {
     left_edge: F64(positions[k]) - reaches[k].left,
     right_edge: F64(positions[k]) + reaches[k].right,
   })
+}
+
+// Whether these are all the tops and nothing else, from left to right, with their prominences.
+spec fn are_the_tops(all: [Candidate], scores: [F64], ends: Ends) -> Bool {
+  (every each in all {
+    is_top(scores, each.top.first, each.top.last, ends)
+      and each.prominence == slow_prominence(scores, each.top.first, ends)
+      and is_positive(each.prominence)
+  })
+    and (every last in 0..scores.size {
+      every first in 0..=last {
+        if is_top(scores, first, last, ends) {
+          any each in all { each.top.first == first and each.top.last == last }
+        }
+      }
+    })
+    and every j in 0..all.size {
+      every i in 0..j { all[i].top.last < all[j].top.first }
+    }
 }
 
 spec fn is_true_peak(peak: Peak, scores: [F64], ends: Ends) -> Bool {

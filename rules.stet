@@ -108,3 +108,26 @@ pub spec fn is_positive(prominence: F64) -> Bool { prominence.is_finite() and pr
 pub spec fn gap(a: F64, b: F64) -> F64 {
   if a < b { b - a } else { a - b }
 }
+
+// The two limits are included, and may come in either order.
+pub spec fn is_between(inner: F64, a: F64, b: F64) -> Bool { a <= inner <= b or b <= inner <= a }
+
+pub spec fn never_fall(coordinates: [F64]) -> Bool {
+  every j in 0..coordinates.size {
+    every i in 0..=j { coordinates[i] <= coordinates[j] }
+  }
+}
+
+pub spec fn never_rise(coordinates: [F64]) -> Bool {
+  every j in 0..coordinates.size {
+    every i in 0..=j { coordinates[i] >= coordinates[j] }
+  }
+}
+
+pub spec fn are_in_order(coordinates: [F64]) -> Bool {
+  are_finite(coordinates) and (never_fall(coordinates) or never_rise(coordinates))
+}
+
+pub spec fn span_fits(coordinates: [F64]) -> Bool {
+  coordinates.size == 0 or gap(coordinates[0], coordinates[coordinates.size - 1]).is_finite()
+}

@@ -36,6 +36,7 @@ fn spaced(candidates: [Candidate], min_distance: F64) -> List<Candidate> {
 
   claim is_far.calls.size <= 4 * candidates.size
 
+  proof nearness_is_mutual(candidates, min_distance)
   order = ranking(candidates)
   var is_kept = List.filled(candidates.size, true)
   spec var winners: [Candidate] = []
@@ -122,6 +123,7 @@ fn crowd_out(candidates: [Candidate], winner: Size, min_distance: F64, edit is_k
   // It only looks at the near candidates, and at one more on each side.
   claim is_far.calls.size <= crowd_size(candidates, candidates[winner], min_distance) + 2
 
+  proof crowd_is_unbroken(candidates, winner, min_distance)
   location = candidates[winner].location
   for k in reverse 0..winner {
     invariant is_far.calls.size == winner - k
@@ -170,12 +172,19 @@ pub spec fn is_left_to_right(candidates: [Candidate]) -> Bool {
 // Whether the locations are finite, and either never fall or never rise.
 pub spec fn are_lined_up(candidates: [Candidate]) -> Bool {
   (every each in candidates { each.location.is_finite() })
-    and ((every j in 0..candidates.size {
-      every i in 0..j { candidates[i].location <= candidates[j].location }
-    })
-      or every j in 0..candidates.size {
-        every i in 0..j { candidates[i].location >= candidates[j].location }
-      })
+    and (run_upward(candidates) or run_downward(candidates))
+}
+
+pub spec fn run_upward(candidates: [Candidate]) -> Bool {
+  every j in 0..candidates.size {
+    every i in 0..j { candidates[i].location <= candidates[j].location }
+  }
+}
+
+pub spec fn run_downward(candidates: [Candidate]) -> Bool {
+  every j in 0..candidates.size {
+    every i in 0..j { candidates[i].location >= candidates[j].location }
+  }
 }
 
 spec fn are_apart(candidates: [Candidate], min_distance: F64) -> Bool {
@@ -196,7 +205,8 @@ spec fn outranks(a: Candidate, b: Candidate) -> Bool {
   a.prominence > b.prominence or (a.prominence == b.prominence and a.top.middle() < b.top.middle())
 }
 
-spec fn is_near(a: Candidate, b: Candidate, min_distance: F64) -> Bool {
+pub spec fn is_near(a: Candidate, b: Candidate, min_distance: F64) -> Bool {
+  opaque
   gap(a.location, b.location) < min_distance
 }
 

@@ -15,7 +15,7 @@ pub proof fn raising_the_threshold_only_removes_peaks(
   }
 
   if are_finite(scores) and differences_fit(scores) {
-    all = candidates(scores, options.ends, top => F64(top.middle()))
+    all = candidates_by_position(scores, options.ends)
     many = selection.select(all, options.min_prominence, options.spacing())
     few = selection.select(all, higher, options.spacing())
     selection.higher_threshold_filters(
@@ -68,6 +68,40 @@ proof fn measuring_commutes_with_filtering(
       threshold,
     )
   }
+}
+
+// Positions are exact as F64s, so spacing by them is the same as spacing by whole numbers.
+proof fn gaps_count_items(all: [Candidate], size: Int, options: Options) {
+  require size <= 1 << 48,
+    every each in all {
+      each.top.middle() < size and identical(each.location, F64(each.top.middle()))
+    }
+
+  claim every a in all {
+    every b in all {
+      if a.top.middle() != b.top.middle() {
+        selection.is_near(a, b, options.spacing())
+          == (-options.min_distance < a.top.middle() - b.top.middle() < options.min_distance)
+      }
+    }
+  } by {
+    whole_gap(a.top.middle(), b.top.middle(), options)
+    prove selection.is_near(a, b, options.spacing())
+      == (rules.gap(a.location, b.location) < options.spacing())
+  }
+}
+
+proof fn wholes_keep_order(a: Int, b: Int) {
+  require 0 <= a <= b <= 1 << 48
+  claim F64(a) <= F64(b)
+}
+
+proof fn whole_gap(a: Int, b: Int, options: Options) {
+  require 0 <= a <= 1 << 48, 0 <= b <= 1 << 48, a != b
+  claim (rules.gap(F64(a), F64(b)) < options.spacing())
+    == (-options.min_distance < a - b < options.min_distance)
+
+  prove rules.gap(F64(a), F64(b)) == F64(max(a, b) - min(a, b))
 }
 
 proof fn difference_fits(a: F64, b: F64, lowest: F64, highest: F64) {

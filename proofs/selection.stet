@@ -43,6 +43,8 @@ proof fn same_fate(
   decreases rank(candidate, all)
   claim has(many, candidate) == has(few, candidate)
 
+  nearness_is_mutual(many, min_distance)
+  nearness_is_mutual(few, min_distance)
   if (many + few).first_where(each => crowds(each, candidate, min_distance)) is some(winner) {
     rank_is_better(winner, candidate, all)
     same_fate(winner, all, many, few, low, high, min_distance)
@@ -69,17 +71,11 @@ spec fn covered_sides(candidates: [Candidate], winners: [Candidate], min_distanc
   claim 0 <= result <= 2 * candidates.size
 
   last = candidates.last() else return 0
-  on_left = any winner in winners {
-    winner.location <= last.location and is_near(last, winner, min_distance)
-  }
+  below = any winner in winners { covers_below(winner, last, min_distance) }
 
-  on_right = any winner in winners {
-    last.location < winner.location and is_near(last, winner, min_distance)
-  }
+  above = any winner in winners { covers_above(winner, last, min_distance) }
 
-  covered_sides(candidates[..candidates.size - 1], winners, min_distance)
-    + Int(on_left)
-    + Int(on_right)
+  covered_sides(candidates[..candidates.size - 1], winners, min_distance) + Int(below) + Int(above)
 }
 
 // Two winners that covered the same side would be near each other.
@@ -94,7 +90,68 @@ proof fn winner_covers_new_sides(
     >= covered_sides(candidates, winners, min_distance)
       + crowd_size(candidates, winner, min_distance)
 
-  if candidates.size > 0 {
+  if candidates.last() is some(last) {
+    prove every other in winners { not share_a_side(last, winner, other, min_distance) } by {
+      one_side_is_crowded(last, winner, other, min_distance)
+    }
+
+    prove is_near(last, winner, min_distance)
+      == (covers_below(winner, last, min_distance) or covers_above(winner, last, min_distance))
+
     winner_covers_new_sides(candidates[..candidates.size - 1], winners, winner, min_distance)
   }
+}
+
+spec fn covers_below(winner: Candidate, each: Candidate, min_distance: F64) -> Bool {
+  opaque
+  winner.location <= each.location and is_near(each, winner, min_distance)
+}
+
+spec fn covers_above(winner: Candidate, each: Candidate, min_distance: F64) -> Bool {
+  opaque
+  winner.location > each.location and is_near(each, winner, min_distance)
+}
+
+spec fn share_a_side(each: Candidate, a: Candidate, b: Candidate, min_distance: F64) -> Bool {
+  (covers_below(a, each, min_distance) and covers_below(b, each, min_distance))
+    or (covers_above(a, each, min_distance) and covers_above(b, each, min_distance))
+}
+
+proof fn one_side_is_crowded(each: Candidate, a: Candidate, b: Candidate, min_distance: F64) {
+  claim if share_a_side(each, a, b, min_distance) { is_near(a, b, min_distance) }
+
+  if share_a_side(each, a, b, min_distance) {
+    if rules.is_between(a.location, each.location, b.location) {
+      between_is_near(each, a, b, min_distance)
+    } else {
+      between_is_near(each, b, a, min_distance)
+    }
+  }
+}
+
+proof fn nearness_is_mutual(candidates: [Candidate], min_distance: F64) {
+  claim every a in candidates {
+    every b in candidates { is_near(a, b, min_distance) == is_near(b, a, min_distance) }
+  }
+}
+
+// Going outward from a winner, nothing is near after the first candidate that isn't.
+proof fn crowd_is_unbroken(candidates: [Candidate], winner: Int, min_distance: F64) {
+  require are_lined_up(candidates), 0 <= winner < candidates.size
+  claim every outer in 0..candidates.size {
+    every inner in 0..candidates.size {
+      if (outer <= inner <= winner or winner <= inner <= outer)
+          and is_near(candidates[outer], candidates[winner], min_distance) {
+        is_near(candidates[inner], candidates[winner], min_distance)
+      }
+    }
+  } by {
+    between_is_near(candidates[outer], candidates[inner], candidates[winner], min_distance)
+  }
+}
+
+// Rounding never makes a shorter gap seem longer.
+proof fn between_is_near(a: Candidate, inner: Candidate, b: Candidate, min_distance: F64) {
+  require rules.is_between(inner.location, a.location, b.location), is_near(a, b, min_distance)
+  claim is_near(inner, b, min_distance) and is_near(b, inner, min_distance)
 }

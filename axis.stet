@@ -1,6 +1,8 @@
 // Checks a list of coordinates, and turns places among the items into coordinates.
 
-import ./rules { are_finite, are_in_order, gap, is_between, never_fall, never_rise, span_fits }
+import ./rules {
+  are_finite, are_in_order, coordinate_of, is_between, never_fall, never_rise, span_fits,
+}
 
 // What can be wrong with a search on an axis, apart from its scores and its threshold.
 pub type AxisProblem =
@@ -52,6 +54,10 @@ internal fn check(coordinates: [F64]) fails AxisProblem {
 
 // The coordinate of a place that's counted in items, and may lie between two of them.
 internal fn coordinate_at(coordinates: [F64], place: F64) -> F64 {
+  proved require 0.0 <= place <= F64(coordinates.size - 1)
+  claim never panics
+  claim identical(result, coordinate_of(coordinates, place))
+
   item = place.to_int() else panic("a place lies within the sequence")
   if place == F64(item) { return coordinates[item] }
   part_way(coordinates[item], coordinates[item + 1], place - F64(item))

@@ -63,6 +63,69 @@ pub fn find_in_scores_on_axis(
   coordinates: [F64],
   options: AxisOptions = AxisOptions {},
 ) -> List<AxisPeak> fails Problem | AxisProblem {
+  claim never panics
+  claim terminates
+
+  // It fails exactly when the input is bad, and reports the first thing that's wrong.
+  spec has_good_options = not options.min_prominence.is_nan() and not options.min_distance.is_nan()
+  spec reaches_scores = has_good_options and scores.size == coordinates.size
+  spec reaches_coordinates = reaches_scores and are_finite(scores) and differences_fit(scores)
+
+  claim succeeds == (reaches_coordinates and are_in_order(coordinates) and span_fits(coordinates))
+  claim if fails Problem(problem) {
+    match problem {
+      :threshold_is_nan => options.min_prominence.is_nan()
+      :not_finite(at) => {
+        reaches_scores
+          and at < scores.size
+          and are_finite(scores[..at])
+          and not scores[at].is_finite()
+      }
+      :range_too_wide => reaches_scores and are_finite(scores) and not differences_fit(scores)
+    }
+  }
+
+  claim if fails AxisProblem(problem) {
+    match problem {
+      :distance_is_nan => options.min_distance.is_nan() and not options.min_prominence.is_nan()
+      :lengths_differ => has_good_options and scores.size != coordinates.size
+      else => reaches_coordinates and axis.is_first_fault(problem, coordinates)
+    }
+  }
+
+  // What's returned is real, correctly measured, prominent enough and far enough apart.
+  claim if succeeds {
+    every peak in result {
+      is_true_axis_peak(peak, scores, coordinates, options.ends)
+        and peak.prominence >= options.min_prominence
+    }
+  }
+
+  claim if succeeds {
+    every j in 0..result.size {
+      every i in 0..j {
+        result[i].position < result[j].position
+          and gap(result[i].location, result[j].location) >= options.min_distance
+      }
+    }
+  }
+
+  // However extreme the input is, no measurement is NaN, infinite or off the axis.
+  claim if succeeds {
+    every peak in result { is_within_axis(peak, coordinates) }
+  }
+
+  // Nothing else is left out, unless it's near a better peak that's returned.
+  claim if succeeds {
+    every last in 0..scores.size {
+      every first in 0..=last {
+        if is_top(scores, first, last, options.ends) {
+          is_accounted_for_on_axis(first, last, result, scores, coordinates, options)
+        }
+      }
+    }
+  }
+
   if options.min_prominence.is_nan() { fail Problem.threshold_is_nan }
   if options.min_distance.is_nan() { fail AxisProblem.distance_is_nan }
   if scores.size != coordinates.size { fail AxisProblem.lengths_differ }
@@ -71,11 +134,38 @@ pub fn find_in_scores_on_axis(
 
   all = candidates_on_axis(scores, coordinates, options.ends)
   chosen = selection.select(all, options.min_prominence, options.min_distance)
-  with_widths(scores, chosen).map(peak => placed(peak, coordinates))
+  prove every each in chosen { is_in_range(measured(scores, each), scores.size) } by {
+    tops_are_measured_truly(each, scores, coordinates, options.ends)
+  }
+
+  found = with_measurements(scores, coordinates, chosen)
+  prove every k, peak in found {
+    is_true_axis_peak(peak, scores, coordinates, options.ends)
+      and is_within_axis(peak, coordinates)
+      and stands_for(peak, chosen[k])
+  } by {
+    tops_are_measured_truly(chosen[k], scores, coordinates, options.ends)
+  }
+
+  proof peaks_stay_apart(found, chosen, options.min_distance)
+  prove every each in all {
+    is_accounted_for_on_axis(each.top.first, each.top.last, found, scores, coordinates, options)
+  }
+
+  found
 }
 
 // The same as ranked, for peaks on an axis.
 pub fn ranked_on_axis(peaks: [AxisPeak]) -> List<AxisPeak> {
+  claim never panics
+  claim terminates
+  claim is_permutation(result, peaks)
+  claim result.sorted(
+    (a, b) => a.prominence > b.prominence
+      or (a.prominence == b.prominence and a.position < b.position)
+      or (b.prominence.is_nan() and not a.prominence.is_nan())
+  )
+
   peaks.sorted_by(peak => (-peak.prominence, peak.position))
 }
 
@@ -83,7 +173,9 @@ fn candidates_on_axis(scores: [F64], coordinates: [F64], ends: Ends) -> List<Can
   proved require are_finite(scores) and differences_fit(scores)
   proved require coordinates.size == scores.size and are_in_order(coordinates)
   claim are_the_tops(result, scores, ends) and selection.are_lined_up(result)
-  claim every each in result { identical(each.location, location_of(each.top, coordinates)) }
+  claim every each in result {
+    identical(each.location, blend(coordinates[each.top.first], coordinates[each.top.last], 0.5))
+  }
 
   all = candidates(scores, ends, top => location_of(top, coordinates))
   prove every each in all {
@@ -99,8 +191,27 @@ fn location_of(top: Top, coordinates: [F64]) -> F64 {
   axis.midway(coordinates[top.first], coordinates[top.last])
 }
 
+fn with_measurements(scores: [F64], coordinates: [F64], chosen: [Candidate]) -> List<AxisPeak> {
+  proved require are_finite(scores) and coordinates.size == scores.size
+  proved require selection.is_left_to_right(chosen) and every each in chosen {
+    each.top.first <= each.top.last < scores.size
+      and is_positive(each.prominence)
+      and is_in_range(measured(scores, each), scores.size)
+  }
+
+  claim result.size == chosen.size
+  claim every k, each in chosen {
+    identical(result[k], restated(measured(scores, each), coordinates))
+  }
+
+  with_widths(scores, chosen).map(peak => placed(peak, coordinates))
+}
+
 // Restates a peak's measurements in the coordinates' units.
 fn placed(peak: Peak, coordinates: [F64]) -> AxisPeak {
+  proved require peak.first <= peak.last < coordinates.size and is_in_range(peak, coordinates.size)
+  claim identical(result, restated(peak, coordinates))
+
   Peak { position, first, last, .. } = peak
   left_edge = axis.coordinate_at(coordinates, peak.left_edge)
   right_edge = axis.coordinate_at(coordinates, peak.right_edge)
@@ -114,5 +225,80 @@ fn placed(peak: Peak, coordinates: [F64]) -> AxisPeak {
     left_edge,
     right_edge,
     centre: axis.midway(left_edge, right_edge),
+  }
+}
+
+spec fn is_true_axis_peak(peak: AxisPeak, scores: [F64], coordinates: [F64], ends: Ends) -> Bool {
+  opaque
+
+  require coordinates.size == scores.size, scores.size <= 1 << 56
+
+  at = peak.position
+  if not is_top(scores, peak.first, peak.last, ends) or at != (peak.first + peak.last) / 2 {
+    return false
+  }
+
+  left = coordinate_of(coordinates, F64(at) - slow_reach_left(scores, at, peak.prominence, at))
+  right = coordinate_of(coordinates, F64(at) + slow_reach_right(scores, at, peak.prominence, at))
+  peak.prominence == slow_prominence(scores, peak.first, ends)
+    and is_positive(peak.prominence)
+    and identical(peak.location, blend(coordinates[peak.first], coordinates[peak.last], 0.5))
+    and identical(peak.left_edge, left)
+    and identical(peak.right_edge, right)
+    and identical(peak.width, max(left, right) - min(left, right))
+    and identical(peak.centre, blend(left, right, 0.5))
+}
+
+// Whether the edges are within the coordinates' range, with the location and centre between them.
+spec fn is_within_axis(peak: AxisPeak, coordinates: [F64]) -> Bool {
+  opaque
+  coordinates.size > 0
+    and is_between(peak.left_edge, coordinates[0], coordinates[coordinates.size - 1])
+    and is_between(peak.right_edge, peak.left_edge, coordinates[coordinates.size - 1])
+    and is_between(peak.location, peak.left_edge, peak.right_edge)
+    and is_between(peak.centre, peak.left_edge, peak.right_edge)
+    and peak.width.is_finite()
+    and peak.width >= 0.0
+}
+
+// Whether a top was found, is under the threshold, or is too near a found peak that outranks it.
+spec fn is_accounted_for_on_axis(
+  first: Int,
+  last: Int,
+  found: [AxisPeak],
+  scores: [F64],
+  coordinates: [F64],
+  options: AxisOptions,
+) -> Bool {
+  require 0 <= first <= last < scores.size, coordinates.size == scores.size
+
+  at = (first + last) / 2
+  location = blend(coordinates[first], coordinates[last], 0.5)
+  rise = slow_prominence(scores, first, options.ends)
+  rise < options.min_prominence
+    or (any peak in found { peak.first == first and peak.last == last })
+    or any peak in found {
+      gap(peak.location, location) < options.min_distance
+        and (peak.prominence > rise or (peak.prominence == rise and peak.position < at))
+    }
+}
+
+spec fn restated(peak: Peak, coordinates: [F64]) -> AxisPeak {
+  opaque
+
+  require peak.first <= peak.last < coordinates.size
+
+  left_edge = coordinate_of(coordinates, peak.left_edge)
+  right_edge = coordinate_of(coordinates, peak.right_edge)
+  AxisPeak {
+    position: peak.position,
+    first: peak.first,
+    last: peak.last,
+    prominence: peak.prominence,
+    location: blend(coordinates[peak.first], coordinates[peak.last], 0.5),
+    width: max(left_edge, right_edge) - min(left_edge, right_edge),
+    left_edge,
+    right_edge,
+    centre: blend(left_edge, right_edge, 0.5),
   }
 }

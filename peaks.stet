@@ -2,11 +2,11 @@
 
 pub module
 
-part on_axis, proofs/peaks
+part on_axis, proofs/peaks, proofs/on_axis
 
 import ./rules {
-  are_finite, are_in_order, differences_fit, is_between, is_positive, is_top, slow_prominence,
-  slow_reach_left, slow_reach_right,
+  are_finite, are_in_order, blend, coordinate_of, differences_fit, gap, is_between, is_positive,
+  is_top, slow_prominence, slow_reach_left, slow_reach_right, span_fits,
 }
 import ./axis
 import ./prominence

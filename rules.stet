@@ -131,3 +131,17 @@ pub spec fn are_in_order(coordinates: [F64]) -> Bool {
 pub spec fn span_fits(coordinates: [F64]) -> Bool {
   coordinates.size == 0 or gap(coordinates[0], coordinates[coordinates.size - 1]).is_finite()
 }
+
+// The weighted mean of two coordinates, which isn't allowed to round to beyond them.
+pub spec fn blend(a: F64, b: F64, share: F64) -> F64 {
+  ((1.0 - share) * a + share * b).clamp(min(a, b), max(a, b))
+}
+
+// The coordinate of a place that's counted in items, or NaN if it's outside the sequence.
+pub spec fn coordinate_of(coordinates: [F64], place: F64) -> F64 {
+  item = place.to_int() else return F64.nan()
+  here = coordinates.get(item) else return F64.nan()
+  if place == F64(item) { return here }
+  next = coordinates.get(item + 1) else return F64.nan()
+  blend(here, next, place - F64(item))
+}

@@ -187,7 +187,7 @@ pub spec fn run_downward(candidates: [Candidate]) -> Bool {
   }
 }
 
-spec fn are_apart(candidates: [Candidate], min_distance: F64) -> Bool {
+pub spec fn are_apart(candidates: [Candidate], min_distance: F64) -> Bool {
   every j in 0..candidates.size {
     every i in 0..j { not is_near(candidates[i], candidates[j], min_distance) }
   }

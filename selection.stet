@@ -14,6 +14,9 @@ pub data Candidate { top: Top, location: F64, prominence: F64 }
 internal fn select(all: [Candidate], min_prominence: F64, min_distance: F64) -> List<Candidate> {
   proved require is_left_to_right(all) and are_lined_up(all) and not min_distance.is_nan()
   claim is_selection(result, all, min_prominence, min_distance)
+  claim if min_distance <= 0.0 {
+    identical(result, all.filter(each => each.prominence >= min_prominence))
+  }
 
   // Only a peak that's at least as prominent can crowd another out, so applying the threshold
   // first gives the same answer as applying it last, with less to sort.

@@ -1,5 +1,152 @@
-// The lemmas that on_axis.stet uses.
+// The rules that compare two searches, and the lemmas that on_axis.stet uses.
 part of peaks
+
+pub proof fn without_spacing_coordinates_change_no_peak(
+  scores: [F64],
+  coordinates: [F64],
+  options: AxisOptions,
+) {
+  require options.min_distance <= 0.0
+
+  spec plain = Options { min_prominence: options.min_prominence, ends: options.ends }
+  claim if find_in_scores_on_axis(scores, coordinates, options) returns found {
+    if find_in_scores(scores, plain) returns in_items {
+      found.size == in_items.size and every k, peak in in_items {
+        found[k].position == peak.position
+          and found[k].first == peak.first
+          and found[k].last == peak.last
+          and found[k].prominence == peak.prominence
+      }
+    }
+  }
+
+  if can_be_searched(scores, coordinates, options) {
+    on_axis = candidates_on_axis(scores, coordinates, options.ends)
+    by_position = candidates_by_position(scores, options.ends)
+    these = selection.select(on_axis, options.min_prominence, options.min_distance)
+    those = selection.select(by_position, options.min_prominence, plain.spacing())
+    tops_are_unique(on_axis, by_position, scores, options.ends)
+    filtering_ignores_locations(on_axis, by_position, options.min_prominence)
+    prove differ_only_in_location(these, those)
+  }
+}
+
+spec fn differ_only_in_location(these: [Candidate], those: [Candidate]) -> Bool {
+  these.size == those.size and every k, each in these {
+    each.top == those[k].top and each.prominence == those[k].prominence
+  }
+}
+
+proof fn tops_are_unique(these: [Candidate], those: [Candidate], scores: [F64], ends: Ends) {
+  require are_the_tops(these, scores, ends), are_the_tops(those, scores, ends)
+  claim differ_only_in_location(these, those)
+
+  these_tops = these.map(each => each.top)
+  those_tops = those.map(each => each.top)
+  prove every top in these_tops { those_tops.has(top) }
+  prove every top in those_tops { these_tops.has(top) }
+  same_members_sorted(these_tops, those_tops, (a, b) => a.first < b.first)
+}
+
+proof fn filtering_ignores_locations(these: [Candidate], those: [Candidate], threshold: F64) {
+  require differ_only_in_location(these, those)
+  claim differ_only_in_location(
+    these.filter(each => each.prominence >= threshold),
+    those.filter(each => each.prominence >= threshold),
+  )
+
+  if these.size > 0 {
+    filtering_ignores_locations(these[..these.size - 1], those[..these.size - 1], threshold)
+  }
+}
+
+pub proof fn raising_the_threshold_only_removes_peaks_on_axis(
+  scores: [F64],
+  coordinates: [F64],
+  options: AxisOptions,
+  higher: F64,
+) {
+  require options.min_prominence <= higher
+  claim if find_in_scores_on_axis(scores, coordinates, options) returns before {
+    identical(
+      find_in_scores_on_axis(scores, coordinates, AxisOptions {
+        ..options,
+        min_prominence: higher,
+      }),
+      before.filter(peak => peak.prominence >= higher),
+    )
+  }
+
+  if can_be_searched(scores, coordinates, options) {
+    all = candidates_on_axis(scores, coordinates, options.ends)
+    many = selection.select(all, options.min_prominence, options.min_distance)
+    few = selection.select(all, higher, options.min_distance)
+    selection.higher_threshold_filters(
+      all, many, few, options.min_prominence, higher, options.min_distance,
+    )
+    prove every each in all { is_in_range(measured(scores, each), scores.size) } by {
+      tops_are_measured_truly(each, scores, coordinates, options.ends)
+    }
+
+    placing_commutes_with_filtering(
+      scores,
+      coordinates,
+      many,
+      with_measurements(scores, coordinates, many),
+      few,
+      with_measurements(scores, coordinates, few),
+      higher,
+    )
+  }
+}
+
+spec fn can_be_searched(scores: [F64], coordinates: [F64], options: AxisOptions) -> Bool {
+  not options.min_distance.is_nan()
+    and coordinates.size == scores.size
+    and are_finite(scores)
+    and differences_fit(scores)
+    and are_in_order(coordinates)
+    and span_fits(coordinates)
+}
+
+proof fn placing_commutes_with_filtering(
+  scores: [F64],
+  coordinates: [F64],
+  many: [Candidate],
+  before: [AxisPeak],
+  few: [Candidate],
+  after: [AxisPeak],
+  threshold: F64,
+) {
+  require scores.size <= 1 << 56, coordinates.size == scores.size
+  require identical(few, many.filter(each => each.prominence >= threshold))
+  require before.size == many.size, after.size == few.size
+  require every k, each in many {
+    each.top.first <= each.top.last < scores.size
+      and identical(before[k], restated(measured(scores, each), coordinates))
+  }
+
+  require every k, each in few {
+    each.top.first <= each.top.last < scores.size
+      and identical(after[k], restated(measured(scores, each), coordinates))
+  }
+
+  claim identical(after, before.filter(peak => peak.prominence >= threshold))
+
+  if many.last() is some(last) {
+    prove identical(before[many.size - 1].prominence, last.prominence)
+    kept = few.size - Int(last.prominence >= threshold)
+    placing_commutes_with_filtering(
+      scores,
+      coordinates,
+      many[..many.size - 1],
+      before[..many.size - 1],
+      few[..kept],
+      after[..kept],
+      threshold,
+    )
+  }
+}
 
 proof fn tops_are_measured_truly(each: Candidate, scores: [F64], coordinates: [F64], ends: Ends) {
   require coordinates.size == scores.size, scores.size <= 1 << 48, are_finite(scores)

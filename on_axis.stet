@@ -38,13 +38,8 @@ pub fn find_on_axis<T, E>(
   coordinate: fn(T) -> F64 fails E,
   options: AxisOptions = AxisOptions {},
 ) -> List<AxisPeak> fails Problem | AxisProblem | E {
-  var scores = List<F64>(), coordinates = List<F64>()
-  for item in items {
-    scores.push(score(item))
-    coordinates.push(coordinate(item))
-  }
-
-  find_in_scores_on_axis(scores, coordinates, options)
+  pairs = items.map(item => (score(item), coordinate(item)))
+  find_in_scores_on_axis(pairs.map(pair => pair.0), pairs.map(pair => pair.1), options)
 }
 
 // Returns the peaks of the negated scores, at the same coordinates.

@@ -23,7 +23,7 @@ fn main() {
 587 nm: prominence 8, width 2
 582 nm: prominence 4, width 3
 ```
-demo/main.stet does the same for a bicycle route.
+That counts in items. If yours are unevenly spaced, see [Uneven data](#uneven-data).
 
 | Call | What it returns |
 |-|-|
@@ -45,6 +45,57 @@ demo/main.stet does the same for a bicycle route.
 | `prominence` | Always above 0. Of two equally high peaks, the earlier counts as the higher. |
 | `left_edge`, `right_edge` | The nearest places where it has fallen by half its prominence, with the scores joined by straight lines. If the sequence ends first, that end is the edge. |
 | `width` | The distance between the edges, in items. |
+
+## Uneven data
+A search *on an axis* gives each item a coordinate, such as metres or a wavelength, and measures and spaces peaks in those units.
+
+```stet
+import lab/peaks { AxisOptions }
+
+data Waypoint { km: F64, altitude: F64 }
+
+fn main() {
+  route = [
+    Waypoint { km: 0.0, altitude: 100.0 },
+    Waypoint { km: 1.0, altitude: 500.0 },
+    Waypoint { km: 1.5, altitude: 100.0 },
+    Waypoint { km: 2.0, altitude: 300.0 },  // This is too near the better summit at km 1.
+    Waypoint { km: 4.0, altitude: 100.0 },
+    Waypoint { km: 9.0, altitude: 700.0 },
+    Waypoint { km: 10.0, altitude: 100.0 },
+  ]
+
+  options = AxisOptions { min_distance: 2.0 }
+  summits = peaks.find_on_axis(route, point => point.altitude, point => point.km, options)
+  for summit in peaks.ranked_on_axis(summits) {
+    Console.print("km {summit.location}: {summit.width} km wide, centred on km {summit.centre}")
+  }
+}
+```
+```text
+km 9: 3 km wide, centred on km 8
+km 1: 0.75 km wide, centred on km 0.875
+```
+demo/main.stet does the same for a longer bicycle route.
+
+Coordinates are finite, and either never fall or never rise. The first two that differ set the direction. They may repeat, and may even all be equal. "Earlier", "left" and the order of results still go by the items' order.
+
+| Call | What it returns |
+|-|-|
+| `find_on_axis(items, score, coordinate, options)` | The peaks, from left to right. For each item in turn, `score` is called once, and then `coordinate` once. |
+| `find_valleys_on_axis(items, score, coordinate, options)` | The peaks of the negated scores. |
+| `find_in_scores_on_axis(scores, coordinates, options)` | The same as `find_on_axis`, for two lists of F64. |
+| `ranked_on_axis(found)` | The peaks in the order of `ranked`. |
+
+`AxisOptions` is like `Options`, but its `min_distance` is an F64 in the coordinates' units. Two peaks crowd each other if the larger location minus the smaller is less than that. There's no allowance for rounding, so peaks at 0.1 and 0.3 are a little under 0.2 apart. The default is 0. Zero or less asks for no spacing, even of peaks at one location, and infinity keeps only the best.
+
+| An AxisPeak's field | Meaning |
+|-|-|
+| `position`, `first`, `last`, `prominence` | The same as a Peak's. |
+| `location` | Midway between the coordinates of its top's first and last items. |
+| `left_edge`, `right_edge` | A Peak's edges, as coordinates. An edge a third of the way from one item to the next lies a third of the way between their coordinates. On a falling axis, the left edge is the larger. |
+| `width` | The distance between the edges. It may be 0, and is never negative. |
+| `centre` | Midway between the edges, which places a noisy line better than its top does. |
 
 ## Equally high peaks
 Rounded data often reaches the same highest value several times on one summit. The earliest of those tops counts as the highest and gets the summit's prominence. Each later one is measured from a dip, so `min_prominence` removes the repeats. In `0 5 3 5 0`, the prominences are 5 and 2. **This differs from SciPy,** which gives both 5.
@@ -68,11 +119,26 @@ Nothing is skipped silently. A search fails with a `Problem`, or with your scori
 - `:range_too_wide` means that the highest score minus the lowest overflows an F64.
 - `:threshold_is_nan` means that `min_prominence` is NaN.
 
+A search on an axis can also fail with an `AxisProblem`. A failure of either of your functions ends it at once. Otherwise it reports the first of these that applies, even if there are no peaks.
+
+| Failure | Type | Meaning |
+|-|-|-|
+| `:threshold_is_nan` | `Problem` | As above. |
+| `:distance_is_nan` | `AxisProblem` | `min_distance` is NaN. |
+| `:lengths_differ` | `AxisProblem` | The two lists differ in length. |
+| `:not_finite(position)`, then `:range_too_wide` | `Problem` | The scores are bad, as above. |
+| `:coordinate_not_finite(position)` or `:coordinate_turns_back(position)` | `AxisProblem` | The earliest bad coordinate. An infinite one counts as not finite. |
+| `:coordinates_too_far_apart` | `AxisProblem` | The difference between the first and last coordinates overflows an F64. |
+
 ## Speed
 Peaks and prominences take linear time. Spacing adds a sort of the peaks that meet the threshold, and each peak that's returned adds two binary searches for its width. A search makes a reversed copy of the scores while it works. In bench/main.stet, ten million scores took 0.2 s for smooth waves, about 1 s for noise and 2.3 s for the worst shape, with under 700 MB of memory.
 
+Coordinates add only linear work. On the same scores, `find_in_scores_on_axis` took up to 0.3 s longer, with under 850 MB.
+
 ## What's proved
-These hold for every list of scores and all options, if memory doesn't run out. rules.stet defines the slow way, in floating point, and the proofs take Stet's own library, such as its sort, as correct.
+These hold for all scores, coordinates and options, if memory doesn't run out. rules.stet defines the slow way, in floating point, and the proofs take Stet's own library, such as its sort, as correct.
+
+For `find_in_scores`:
 - Everything that's returned is a real peak, returned once, in order, and at least as prominent as you asked.
 - Its prominence, edges and width are what a walk outward from it gives, an item at a time.
 - Of two equally high peaks, the later is never more prominent than the drop to the lowest score between them.
@@ -82,20 +148,33 @@ These hold for every list of scores and all options, if memory doesn't run out. 
 - `ranked` returns the same peaks, in the order described, never panics and always ends. If you make up a Peak whose prominence is NaN, it goes last.
 - `find_in_scores` fails exactly on the bad input above, never panics and always ends.
 
-`find` and `find_valleys` are generic, so these are proved for the sample items and scoring functions in proved.stet, and not for yours.
+For `find_in_scores_on_axis`:
+- Everything that's returned is a real peak, returned once, in order, with the slow walk's prominence, and at least as prominent as you asked.
+- With no spacing, it finds the same peaks as `find_in_scores`, with the same prominences.
+- Its edges are the slow walk's, turned into coordinates by the weighted mean in rules.stet, which also gives the location and centre. The width is the larger edge minus the smaller.
+- No measurement is NaN or infinite, and no width is negative. The location and centre lie between the edges, and the edges within the coordinates' range. That relies on each mean being clamped to its two coordinates, which rounding could otherwise pass.
+- Returned locations are at least `min_distance` apart. A peak is missing only if it's under the threshold, or too near a returned peak that outranks it.
+- Raising the threshold only removes the peaks that fall under it, with or without spacing. The rest stay the same to the last bit.
+- What's proved of `ranked` is proved of `ranked_on_axis`.
+- It fails exactly on the bad input above, reports the first fault in the order given, never panics and always ends.
+
+The searches of items are generic, so these are proved for the sample items and functions in proved.stet, and not for yours.
 - `find` gives what `find_in_scores` does for the items' scores: the same peaks, or the same `Problem`.
 - `find_valleys` gives what `find` does for the negated scores: the same peaks, or the same `Problem`.
 - Both call `score` once for each item, in order. If it fails, they stop there and pass that failure on, whatever else is wrong.
-- Neither panics, and both always end.
+- `find_on_axis` gives what `find_in_scores_on_axis` does for the items' scores and coordinates, and `find_valleys_on_axis` what it does for the negated scores: the same peaks, or the same failure.
+- Those two call `score` and `coordinate` once each for each item, in order. They stop at the first failure, with an item's score before its coordinate, and pass it on, whatever else is wrong.
+- None of the four panics, and all always end.
 
 Two loops that could make a search quadratic are bounded, by counting the calls of a helper that each pass makes. Work that doesn't call those helpers isn't counted.
 - Each of the two sweeps for prominence runs its inner loop at most once for each item.
-- Apart from its sort, spacing compares positions at most four times as often as there are peaks.
+- Apart from its sort, spacing compares positions or locations at most four times as often as there are peaks.
 
 ## What's only tested
-- That a whole search, and `ranked`, don't take quadratic time. They're run on 300,000 scores or more, in shapes that make simpler methods for flat tops, prominence, sorting, spacing and edges run out of steps or time. Those include both kinds of `ends`, and scores near -2,000,000,000. But tests can't try every range of scores, so slow work outside the two counted loops could still go unnoticed. The times and memory under Speed were measured by hand, and no test checks them.
-- That `width` is `right_edge - left_edge`, apart from rounding.
-- The default options, and the wording of each `Problem`.
+- That searches and ranking, with or without coordinates, don't take quadratic time. They're run on 300,000 scores or more, in shapes that make simpler methods for flat tops, prominence, sorting, spacing and edges run out of steps or time. Those include both kinds of `ends`, and scores near -2,000,000,000. But tests can't try every range of scores, so slow work outside the two counted loops could still go unnoticed. The times and memory under Speed were measured by hand, and no test checks them.
+- That a Peak's `width` is `right_edge - left_edge`, apart from rounding.
+- That an AxisPeak's location, edges and centre are within rounding of the exact ones.
+- The default options, and the wording of each `Problem` and `AxisProblem`.
 - That a program which says `must terminate` and `must only panic explicitly` can import the package. Stet refuses one that says `must not panic`, since the proof that a search never panics doesn't carry over to an importer.
 
-The tests also compare the package with a separate slow version, on every short sequence of four levels or of eight extreme floats, and on generated ones.
+The tests also compare the package with a separate slow version, on every short sequence of four levels or of eight extreme floats, and on generated ones. With coordinates, they compare it on short sequences with uneven steps and on long random ones, in both directions, and try extreme and generated coordinates.

@@ -177,8 +177,13 @@ fn candidates_on_axis(scores: [F64], coordinates: [F64], ends: Ends) -> List<Can
     is_between(each.location, coordinates[each.top.first], coordinates[each.top.last])
   }
 
-  prove if rules.never_fall(coordinates) { selection.run_upward(all) }
-  prove if rules.never_rise(coordinates) { selection.run_downward(all) }
+  // The tops don't overlap, so their locations run the same way as the coordinates.
+  prove if rules.never_fall(coordinates) {
+    selection.run_upward(all)
+  } else {
+    selection.run_downward(all)
+  }
+
   all
 }
 

@@ -43,8 +43,6 @@ proof fn tops_are_unique(these: [Candidate], those: [Candidate], scores: [F64], 
 
   these_tops = these.map(each => each.top)
   those_tops = those.map(each => each.top)
-  prove every top in these_tops { those_tops.has(top) }
-  prove every top in those_tops { these_tops.has(top) }
   same_members_sorted(these_tops, those_tops, (a, b) => a.first < b.first)
 }
 
@@ -134,7 +132,6 @@ proof fn placing_commutes_with_filtering(
   claim identical(after, before.filter(peak => peak.prominence >= threshold))
 
   if many.last() is some(last) {
-    prove identical(before[many.size - 1].prominence, last.prominence)
     kept = few.size - Int(last.prominence >= threshold)
     placing_commutes_with_filtering(
       scores,
@@ -182,9 +179,6 @@ proof fn peaks_stay_apart(found: [AxisPeak], chosen: [Candidate], min_distance: 
   require selection.are_apart(chosen, min_distance)
   claim every j in 0..found.size {
     every i in 0..j { gap(found[i].location, found[j].location) >= min_distance }
-  } by {
-    prove not (gap(chosen[i].location, chosen[j].location) < min_distance)
-    prove not gap(chosen[i].location, chosen[j].location).is_nan()
   }
 }
 
@@ -216,14 +210,9 @@ proof fn places_keep_order(coordinates: [F64], place: F64, from: Int, to: Int) {
   require are_in_order(coordinates)
   claim is_between(coordinate_of(coordinates, place), coordinates[from], coordinates[to])
 
-  if place.to_int() is some(item) {
-    prove from <= item <= to
-    if place != F64(item) {
-      prove item < to
-      prove F64(item) <= place <= F64(item + 1)
-      prove F64(item + 1) - F64(item) == 1.0
-      blend_is_between(coordinates[item], coordinates[item + 1], place - F64(item))
-    }
+  if place.to_int() is some(item) and place != F64(item) {
+    prove F64(item + 1) - F64(item) == 1.0
+    blend_is_between(coordinates[item], coordinates[item + 1], place - F64(item))
   }
 }
 

@@ -86,8 +86,6 @@ proof fn gaps_count_items(all: [Candidate], size: Int, options: Options) {
     }
   } by {
     whole_gap(a.top.middle(), b.top.middle(), options)
-    prove selection.is_near(a, b, options.spacing())
-      == (rules.gap(a.location, b.location) < options.spacing())
   }
 }
 
@@ -100,8 +98,6 @@ proof fn whole_gap(a: Int, b: Int, options: Options) {
   require 0 <= a <= 1 << 48, 0 <= b <= 1 << 48, a != b
   claim (rules.gap(F64(a), F64(b)) < options.spacing())
     == (-options.min_distance < a - b < options.min_distance)
-
-  prove rules.gap(F64(a), F64(b)) == F64(max(a, b) - min(a, b))
 }
 
 proof fn difference_fits(a: F64, b: F64, lowest: F64, highest: F64) {

@@ -120,6 +120,7 @@ spec fn share_a_side(each: Candidate, a: Candidate, b: Candidate, min_distance: 
 proof fn one_side_is_crowded(each: Candidate, a: Candidate, b: Candidate, min_distance: F64) {
   claim if share_a_side(each, a, b, min_distance) { is_near(a, b, min_distance) }
 
+  // Whichever of the two is closer lies between the candidate and the other.
   if share_a_side(each, a, b, min_distance) {
     if rules.is_between(a.location, each.location, b.location) {
       between_is_near(each, a, b, min_distance)

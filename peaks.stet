@@ -25,6 +25,8 @@ pub data Options {
   // With :cut_off, an end is never a peak, and counts as the way to higher ground. With :complete,
   // an end can be a peak and leads nowhere, so the highest peak is measured from the lowest score.
   ends: Ends = :cut_off,
+  // Peaks that are narrower than this, in items, are left out, and crowd out no others.
+  min_width: F64 = 0.0,
 }
 
 // Positions are indexes into the items, so a peak's item is items[peak.position].
@@ -50,6 +52,7 @@ pub type Problem =
   | not_finite(Size)
   // The difference between the highest score and the lowest doesn't fit in an F64.
   | range_too_wide
+  // Either min_prominence or min_width is NaN.
   | threshold_is_nan
 
 Problem is Shown {
@@ -57,7 +60,7 @@ Problem is Shown {
     match self {
       :not_finite(position) => "the score at position {position} isn't a finite number"
       :range_too_wide => "the highest and lowest scores are too far apart to subtract"
-      :threshold_is_nan => "min_prominence isn't a number"
+      :threshold_is_nan => "min_prominence or min_width isn't a number"
     }
   }
 }
@@ -86,10 +89,10 @@ pub fn find_in_scores(scores: [F64], options: Options = Options {}) -> List<Peak
   claim terminates
 
   // It fails exactly when the input is bad, and says how.
-  claim succeeds
-    == (not options.min_prominence.is_nan() and are_finite(scores) and differences_fit(scores))
+  spec has_nan_threshold = options.min_prominence.is_nan() or options.min_width.is_nan()
 
-  claim (fails :threshold_is_nan) == options.min_prominence.is_nan()
+  claim succeeds == (not has_nan_threshold and are_finite(scores) and differences_fit(scores))
+  claim (fails :threshold_is_nan) == has_nan_threshold
   claim if fails :not_finite(at) {
     at < scores.size and are_finite(scores[..at]) and not scores[at].is_finite()
   }
@@ -109,6 +112,11 @@ pub fn find_in_scores(scores: [F64], options: Options = Options {}) -> List<Peak
         result[j].position - result[i].position >= max(options.min_distance, 1)
       }
     }
+  }
+
+  // No peak is narrower than the minimum.
+  claim if succeeds {
+    every peak in result { peak.width >= options.min_width }
   }
 
   // The later of two equally high peaks is no more prominent than the drop between them.
@@ -132,12 +140,15 @@ pub fn find_in_scores(scores: [F64], options: Options = Options {}) -> List<Peak
     }
   }
 
-  if options.min_prominence.is_nan() { fail :threshold_is_nan }
+  if options.min_prominence.is_nan() or options.min_width.is_nan() { fail :threshold_is_nan }
   check_scores(scores)
 
   all = candidates_by_position(scores, options.ends)
   proof gaps_count_items(all, scores.size, options)
-  found = with_widths(scores, selection.select(all, options.min_prominence, options.spacing()))
+
+  // Narrow peaks go before spacing, so that a spike can't crowd out a peak and then vanish itself.
+  wide = wide_in_items(scores, all, options.min_width)
+  found = with_widths(scores, selection.select(wide, options.min_prominence, options.spacing()))
   prove every peak in found { is_in_range(peak, scores.size) } by {
     true_peaks_are_in_range(peak, scores, options.ends)
   }
@@ -146,8 +157,8 @@ pub fn find_in_scores(scores: [F64], options: Options = Options {}) -> List<Peak
     true_peaks_are_limited_by_twins(peak, scores, options.ends)
   }
 
-  // Every top is a candidate. Without this step, the proof needs a much longer search.
-  prove every each in all {
+  // Every wide top is a candidate. Without this step, the proof needs a much longer search.
+  prove every each in wide {
     is_accounted_for(each.top.first, each.top.last, found, scores, options)
   }
 
@@ -204,6 +215,11 @@ fn candidates(scores: [F64], ends: Ends, locate: pure fn(Top) -> F64) -> List<Ca
     location: locate(found[k]),
     prominence: prominences[k],
   })
+}
+
+fn wide_in_items(scores: [F64], take all: List<Candidate>, min_width: F64) -> List<Candidate> {
+  if min_width <= 0.0 { return all }
+  selection.marked(all, with_widths(scores, all).map(peak => peak.width >= min_width))
 }
 
 fn with_widths(scores: [F64], chosen: [Candidate]) -> List<Peak> {

@@ -6,8 +6,8 @@ import ./rules { gap }
 import ./axis
 import ./tops { Top }
 
-// A peak whose width hasn't been measured yet, since it may still be left out. Its location is in
-// the units of the minimum distance.
+// A peak without its edges and width, since it may still be left out. Its location is in the units
+// of the minimum distance.
 pub data Candidate { top: Top, location: F64, prominence: F64 }
 
 // The candidates come in from left to right, and those that are kept stay in that order.
@@ -93,7 +93,7 @@ fn ranking(candidates: [Candidate]) -> List<Int> {
   order
 }
 
-fn marked(candidates: [Candidate], is_kept: [Bool]) -> List<Candidate> {
+internal fn marked(candidates: [Candidate], is_kept: [Bool]) -> List<Candidate> {
   proved require is_left_to_right(candidates) and is_kept.size == candidates.size
   claim is_left_to_right(result)
   claim every each in result {

@@ -39,8 +39,18 @@ test "a NaN threshold is reported before a bad score, and a bad score before the
   expect search.run(scores) fails :not_finite(2)
 }
 
+test "a NaN minimum width is refused as a NaN threshold is, before a bad score" {
+  scores: List<F64> = each([], [0.0, 1.0, 0.0], [0.0, F64.nan(), 0.0])
+  expect each(Search.all).run(scores, Options { min_width: F64.nan() }) fails :threshold_is_nan
+}
+
+test "a bad score is refused even if no peak could be wide enough" {
+  options = Options { min_width: F64.infinity() }
+  expect each(Search.all).run([0.0, F64.nan(), 0.0], options) fails :not_finite(1)
+}
+
 test "each problem says what's wrong" {
-  expect "{peaks.Problem.threshold_is_nan}" == "min_prominence isn't a number"
+  expect "{peaks.Problem.threshold_is_nan}" == "min_prominence or min_width isn't a number"
   expect "{peaks.Problem.range_too_wide}"
     == "the highest and lowest scores are too far apart to subtract"
 }

@@ -22,7 +22,12 @@ fn read_number(text: Str, edit scored: List<Text>) -> F64 {
 test "each item is scored once, in order, whatever the options" {
   texts: List<Text> = ["1", "5", "2", "4", "4", "0", "3"]
   size = each(0..=7)
-  options = Options { min_prominence: each(0.0, 9.0), min_distance: each(0, 3) }
+  options = Options {
+    min_prominence: each(0.0, 9.0),
+    min_distance: each(0, 3),
+    min_width: each(0.0, 1.5),
+  }
+
   var scored = List<Text>()
   _ = each(Search.all).run(texts[..size], options, edit scored)
   expect scored == texts[..size]
@@ -30,7 +35,7 @@ test "each item is scored once, in order, whatever the options" {
 
 test "scoring stops at its first failure, which comes before any other problem" {
   texts: List<Text> = [each("1", "NaN"), "x", "y", "2"]
-  options = Options { min_prominence: each(0.0, F64.nan()) }
+  options = Options { min_prominence: each(0.0, F64.nan()), min_width: each(0.0, F64.nan()) }
   var scored = List<Text>()
   expect each(Search.all).run(texts, options, edit scored) fails Unreadable { text: "x" }
   expect scored == texts[..2]

@@ -1,0 +1,67 @@
+// Which peaks a minimum width leaves out, and that it changes nothing about the rest.
+import peaks { Options }
+
+// Expects all three searches to agree.
+fn positions(scores: [F64], options: Options) -> List<Int> {
+  found = peaks.find_in_scores(scores, options)
+  expect peaks.find(scores, score => score, options) == found
+  expect peaks.find_valleys(scores, score => -score, options) == found
+  found.map(peak => Int(peak.position))
+}
+
+const spike_and_line = [0.0, 9.0, 0.0, 2.0, 4.0, 2.0, 0.0]
+
+test "a narrower peak is left out, and an equal width is enough" {
+  all = peaks.find_in_scores(spike_and_line)
+  expect all.map(peak => (peak.position, peak.prominence, peak.width))
+    == [(1, 9.0, 1.0), (4, 4.0, 2.0)]
+
+  expect positions(spike_and_line, Options { min_width: each(-F64.infinity(), 1.0) }) == [1, 4]
+  expect positions(spike_and_line, Options { min_width: each(1.5, 2.0) }) == [4]
+  expect positions(spike_and_line, Options { min_width: each(2.001, F64.infinity()) }).is_empty()
+}
+
+test "a peak has to be both wide enough and prominent enough" {
+  expect positions(spike_and_line, Options { min_width: 2.0, min_prominence: 4.0 }) == [4]
+  expect positions(spike_and_line, Options { min_width: 2.0, min_prominence: 5.0 }).is_empty()
+}
+
+test "the minimum makes no allowance for rounding" {
+  scores = [0.0, 0.1, 0.7, 0.3, 0.0]
+  width = peaks.find_in_scores(scores)[0].width
+  expect positions(scores, Options { min_width: width }) == [2]
+  expect positions(scores, Options { min_width: F64.from_bits(width.bits() + 1) }).is_empty()
+}
+
+test "a valley at an end is only as wide as the part that's there" {
+  scores = [1.0, 5.0, 9.0, 3.0]
+  all = peaks.find_valleys(scores, score => score, Options { ends: :complete })
+  expect all.map(valley => (valley.position, valley.width)) == [(0, 1.0), (3, 0.5)]
+  expect peaks.find_valleys(scores, score => score, Options { ends: :complete, min_width: 1.0 })
+    == [all[0]]
+}
+
+test "a spike that's left out still shapes its neighbor" {
+  scores = [0.0, 18.0, 2.0, 6.0, 6.0, 6.0, 2.0, 0.0]
+  found = peaks.find_in_scores(scores, Options { min_width: 2.0 })
+  expect found.map(peak => (peak.position, peak.prominence)) == [(4, 4.0)]
+  expect (found[0].left_edge, found[0].right_edge, found[0].width) == (2.5, 5.5, 3.0)
+}
+
+test "a spike on a line takes its prominence, so both are lost" {
+  var scores = [0.0, 2.0, 4.0, 6.0, 5.0, 4.0, 2.0, 0.0]
+  expect positions(scores, Options { min_width: 2.0 }) == [3]
+  scores[5] = 30.0
+  expect positions(scores, Options { min_width: 2.0 }).is_empty()
+}
+
+test "peaks that are wide enough still crowd each other" {
+  scores = [0.0, 4.0, 8.0, 4.0, 0.0, 3.0, 6.0, 3.0, 0.0, 0.0, 0.0, 0.0, 9.0, 0.0]
+  expect positions(scores, Options { min_width: 2.0 }) == [2, 6]
+  expect positions(scores, Options { min_width: 2.0, min_distance: 5 }) == [2]
+}
+
+test "a spike that's left out crowds out no other peak" {
+  expect positions(spike_and_line, Options { min_distance: 4 }) == [1]
+  expect positions(spike_and_line, Options { min_distance: 4, min_width: 2.0 }) == [4]
+}

@@ -4,7 +4,7 @@ import ./rules {
   are_finite, are_in_order, coordinate_of, is_between, never_fall, never_rise, span_fits,
 }
 
-// What can be wrong with a search on an axis, apart from its scores and its threshold.
+// What can be wrong with a search on an axis, apart from what a Problem covers.
 pub type AxisProblem =
   | distance_is_nan
   | lengths_differ

@@ -4,13 +4,15 @@ part of peaks
 
 pub type AxisProblem = axis.AxisProblem
 
-// The same as Options, apart from min_distance.
+// The same as Options, apart from the units of min_distance and min_width.
 pub data AxisOptions {
   min_prominence: F64 = 0.0,
   // The locations of any two peaks differ by at least this, in the coordinates' units. Zero or less
   // asks for no spacing, and infinity keeps only the best peak.
   min_distance: F64 = 0.0,
   ends: Ends = :cut_off,
+  // Peaks that are narrower than this, in the coordinates' units, are left out.
+  min_width: F64 = 0.0,
 }
 
 // Its first four fields are those of a Peak. The rest are in the coordinates' units.
@@ -62,14 +64,15 @@ pub fn find_in_scores_on_axis(
   claim terminates
 
   // It fails exactly when the input is bad, and reports the first thing that's wrong.
-  spec has_good_options = not options.min_prominence.is_nan() and not options.min_distance.is_nan()
+  spec has_nan_threshold = options.min_prominence.is_nan() or options.min_width.is_nan()
+  spec has_good_options = not has_nan_threshold and not options.min_distance.is_nan()
   spec reaches_scores = has_good_options and scores.size == coordinates.size
   spec reaches_coordinates = reaches_scores and are_finite(scores) and differences_fit(scores)
 
   claim succeeds == (reaches_coordinates and are_in_order(coordinates) and span_fits(coordinates))
   claim if fails Problem(problem) {
     match problem {
-      :threshold_is_nan => options.min_prominence.is_nan()
+      :threshold_is_nan => has_nan_threshold
       :not_finite(at) => {
         reaches_scores
           and at < scores.size
@@ -82,7 +85,7 @@ pub fn find_in_scores_on_axis(
 
   claim if fails AxisProblem(problem) {
     match problem {
-      :distance_is_nan => options.min_distance.is_nan() and not options.min_prominence.is_nan()
+      :distance_is_nan => options.min_distance.is_nan() and not has_nan_threshold
       :lengths_differ => has_good_options and scores.size != coordinates.size
       else => reaches_coordinates and axis.is_first_fault(problem, coordinates)
     }
@@ -105,6 +108,11 @@ pub fn find_in_scores_on_axis(
     }
   }
 
+  // No peak is narrower than the minimum.
+  claim if succeeds {
+    every peak in result { peak.width >= options.min_width }
+  }
+
   // However extreme the input is, no measurement is NaN, infinite or off the axis.
   claim if succeeds {
     every peak in result { is_within_axis(peak, coordinates) }
@@ -121,14 +129,15 @@ pub fn find_in_scores_on_axis(
     }
   }
 
-  if options.min_prominence.is_nan() { fail Problem.threshold_is_nan }
+  if options.min_prominence.is_nan() or options.min_width.is_nan() { fail Problem.threshold_is_nan }
   if options.min_distance.is_nan() { fail AxisProblem.distance_is_nan }
   if scores.size != coordinates.size { fail AxisProblem.lengths_differ }
   check_scores(scores)
   axis.check(coordinates)
 
   all = candidates_on_axis(scores, coordinates, options.ends)
-  chosen = selection.select(all, options.min_prominence, options.min_distance)
+  wide = wide_on_axis(scores, coordinates, all, options.min_width)
+  chosen = selection.select(wide, options.min_prominence, options.min_distance)
   prove every each in chosen { is_in_range(measured(scores, each), scores.size) } by {
     tops_are_measured_truly(each, scores, coordinates, options.ends)
   }
@@ -143,7 +152,7 @@ pub fn find_in_scores_on_axis(
   }
 
   proof peaks_stay_apart(found, chosen, options.min_distance)
-  prove every each in all {
+  prove every each in wide {
     is_accounted_for_on_axis(each.top.first, each.top.last, found, scores, coordinates, options)
   }
 
@@ -189,6 +198,17 @@ fn candidates_on_axis(scores: [F64], coordinates: [F64], ends: Ends) -> List<Can
 
 fn location_of(top: Top, coordinates: [F64]) -> F64 {
   axis.midway(coordinates[top.first], coordinates[top.last])
+}
+
+fn wide_on_axis(
+  scores: [F64],
+  coordinates: [F64],
+  take all: List<Candidate>,
+  min_width: F64,
+) -> List<Candidate> {
+  if min_width <= 0.0 { return all }
+  is_wide = with_measurements(scores, coordinates, all).map(peak => peak.width >= min_width)
+  selection.marked(all, is_wide)
 }
 
 fn with_measurements(scores: [F64], coordinates: [F64], chosen: [Candidate]) -> List<AxisPeak> {

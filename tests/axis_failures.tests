@@ -52,6 +52,19 @@ test "a NaN threshold comes first, and then a NaN distance, whatever the lists h
   expect search.run(bad, bad, AxisOptions { min_distance: F64.nan() }) fails :distance_is_nan
 }
 
+test "a NaN minimum width is refused as a NaN threshold is, before a NaN distance" {
+  bad: List<F64> = each([], [0.0, F64.nan(), 0.0])
+  options = AxisOptions { min_width: F64.nan(), min_distance: each(0.0, F64.nan()) }
+  expect each(Search.all).run(bad, bad, options) fails :threshold_is_nan
+}
+
+test "bad input is refused even if no peak could be wide enough" {
+  search = each(Search.all)
+  options = AxisOptions { min_width: F64.infinity() }
+  expect search.run([0.0, F64.nan(), 0.0], [0.0, 1.0, 2.0], options) fails :not_finite(1)
+  expect search.run([0.0, 1.0, 0.0], [0.0, 2.0, 1.0], options) fails :coordinate_turns_back(2)
+}
+
 test "different lengths come after the options, and before a bad score" {
   scores: List<F64> = each([0.0, 1.0, 0.0, 0.0], [F64.nan()], [])
   coordinates = [0.0, 1.0, 2.0]

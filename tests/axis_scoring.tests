@@ -42,7 +42,8 @@ const every_call: List<Text> = ["score 0", "locate 0", "score 1", "locate 1", "s
 test "each item is scored once and then located once, in order" {
   size = each(0..=3)
   readings = List.filled_by(size, id => Reading { id, value: F64(id % 2), metres: F64(id) })
-  _ = each(Search.all).run(readings, AxisOptions { min_distance: each(0.0, 2.0) })
+  _ = each(Search.all)
+    .run(readings, AxisOptions { min_distance: each(0.0, 2.0), min_width: each(0.0, 1.0) })
   expect Diary.entries == every_call[..2 * size]
 }
 
@@ -50,7 +51,12 @@ test "a failure to score ends the search, and comes before any other problem" {
   number = each(1.0, F64.nan())
   var readings = List.filled_by(3, id => Reading { id, value: number, metres: number })
   readings[1] = Reading { id: 1, value: none, metres: none }
-  options = AxisOptions { min_prominence: number, min_distance: number }
+  options = AxisOptions {
+    min_prominence: number,
+    min_distance: number,
+    min_width: each(0.0, F64.nan()),
+  }
+
   expect each(Search.all).run(readings, options) fails NoScore { id: 1 }
   expect Diary.entries == every_call[..3]
 }
@@ -60,7 +66,12 @@ test "so does a failure to give a coordinate, even if a later item has no score"
   var readings = List.filled_by(3, id => Reading { id, value: number, metres: number })
   readings[1].metres = none
   readings[2].value = none
-  options = AxisOptions { min_prominence: number, min_distance: number }
+  options = AxisOptions {
+    min_prominence: number,
+    min_distance: number,
+    min_width: each(0.0, F64.nan()),
+  }
+
   expect each(Search.all).run(readings, options) fails NoCoordinate { id: 1 }
   expect Diary.entries == every_call[..4]
 }

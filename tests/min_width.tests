@@ -1,5 +1,5 @@
 // Which peaks a minimum width leaves out, and that it changes nothing about the rest.
-import peaks { Options }
+import peaks { AxisOptions, Options }
 
 // Expects all three searches to agree.
 fn positions(scores: [F64], options: Options) -> List<Int> {
@@ -64,4 +64,44 @@ test "peaks that are wide enough still crowd each other" {
 test "a spike that's left out crowds out no other peak" {
   expect positions(spike_and_line, Options { min_distance: 4 }) == [1]
   expect positions(spike_and_line, Options { min_distance: 4, min_width: 2.0 }) == [4]
+}
+
+// Expects all three searches on an axis to agree.
+fn positions_on_axis(scores: [F64], coordinates: [F64], options: AxisOptions) -> List<Int> {
+  found = peaks.find_in_scores_on_axis(scores, coordinates, options)
+  items = List.filled_by(scores.size, at => (scores[at], coordinates[at]))
+  expect peaks.find_on_axis(items, item => item.0, item => item.1, options) == found
+  expect peaks.find_valleys_on_axis(items, item => -item.0, item => item.1, options) == found
+  found.map(peak => Int(peak.position))
+}
+
+test "on an axis, the minimum is in the coordinates' units" {
+  coordinates = each([0.0, 4.0, 8.0, 8.5, 9.0, 9.5, 10.0], [10.0, 6.0, 2.0, 1.5, 1.0, 0.5, 0.0])
+  all = peaks.find_in_scores_on_axis(spike_and_line, coordinates)
+  expect all.map(peak => peak.width) == [4.0, 1.0]
+  expect positions_on_axis(spike_and_line, coordinates, AxisOptions { min_width: 2.0 }) == [1]
+}
+
+test "valleys at the ends of an axis have to be wide enough too" {
+  route = [(1.0, 0.0), (5.0, 10.0), (9.0, 30.0), (3.0, 40.0)]
+  (min_width, kept) = each((5.0, [0, 3].list()), (6.0, [0].list()))
+  options = AxisOptions { ends: :complete, min_width }
+  found = peaks.find_valleys_on_axis(route, point => point.0, point => point.1, options)
+  expect found.map(valley => Int(valley.position)) == kept
+}
+
+test "a peak of width 0 is only left out if the minimum is above 0" {
+  scores = [0.0, 5.0, 3.0, 5.0, 0.0]
+  unset = AxisOptions { min_width: each(0.0, -0.0, -1.0) }
+  expect positions_on_axis(scores, [7.0; 5], unset) == [1, 3]
+
+  positive = AxisOptions { min_width: each(F64.from_bits(1), 0.001, F64.infinity()) }
+  expect positions_on_axis(scores, [7.0; 5], positive).is_empty()
+}
+
+test "a spike that's left out crowds out no other peak on an axis" {
+  coordinates = [0.0, 10.0, 20.0, 30.0, 40.0, 50.0, 60.0]
+  (min_width, kept) = each((0.0, 1), (20.0, 4))
+  options = AxisOptions { min_distance: each(40.0, F64.infinity()), min_width }
+  expect positions_on_axis(spike_and_line, coordinates, options) == [kept]
 }

@@ -192,7 +192,7 @@ fn slow_coordinate(coordinates: [F64], place: F64) -> F64 {
 
 // The coordinates have to be small and in quarters, so that locations are exact.
 fn compare_on_axis(scores: [F64], coordinates: [F64], options: AxisOptions) {
-  AxisOptions { min_prominence, min_distance, ends } = options
+  AxisOptions { min_prominence, min_distance, ends, .. } = options
   fast = peaks.find_in_scores_on_axis(scores, coordinates, options)
 
   // The threshold comes last here, so this also tests that raising it only removes peaks.

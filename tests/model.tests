@@ -84,11 +84,24 @@ fn slow_edge(scores: [F64], peak: Found, step: Int) -> F64 {
   F64(at)
 }
 
+// A minimum width goes by the reported width to the last bit, where the slow edges may differ. So
+// each comparison takes its widths from a search that leaves nothing out, which is compared too.
+fn slow_wide_enough(found: [Found], widths: Map<Int, F64>, min_width: F64) -> List<Found> {
+  found.filter(peak => not (widths[peak.position] < min_width))
+}
+
 fn compare(scores: [F64], options: Options) {
+  var waiting = slow_peaks(scores, options)
+  if options.min_width > 0.0 {
+    plain = Options { ends: options.ends }
+    compare(scores, plain)
+    widths = Map.of(peaks.find_in_scores(scores, plain), peak => (Int(peak.position), peak.width))
+    waiting = slow_wide_enough(waiting, widths, options.min_width)
+  }
+
   fast = peaks.find_in_scores(scores, options)
-  slow = slow_spacing(slow_peaks(scores, options), (a, b) => {
-    (a.position - b.position).abs() >= options.min_distance
-  })
+  slow =
+    slow_spacing(waiting, (a, b) => { (a.position - b.position).abs() >= options.min_distance })
 
   expect fast.map(peak => Found {
     position: peak.position,
@@ -109,7 +122,12 @@ fn compare(scores: [F64], options: Options) {
 }
 
 test "every sequence of up to six scores on four levels agrees with the slow way" {
-  options = Options { min_distance: each(0, 3), ends: each(Ends.all) }
+  options = Options {
+    min_distance: each(0, 3),
+    ends: each(Ends.all),
+    min_width: each(0.0, 1.0, 1.5),
+  }
+
   for size in 0..=6 {
     for code in 0..1 << (2 * size) {
       compare(List.filled_by(size, at => F64((code >> (2 * at)) & 3)), options)
@@ -137,18 +155,24 @@ test "coarse scores agree with the slow way" (
   threshold: Level,
   min_distance: Level,
   ends: Ends,
+  half_items: Level,
 ) {
   compare(levels.map(level => F64(level)), Options {
     min_prominence: F64(threshold),
     min_distance,
     ends,
+    min_width: each(0.0, F64(half_items) / 2.0),
   })
 }
 
 test "a long random walk agrees with the slow way" {
   var rng = random.new(each(1, 2, 3)), scores = [0.0].list()
   for at in 0..1500 { scores.push(scores[at] + F64(rng.below(7) - 3)) }
-  compare(scores, Options { min_distance: each(0, 5, 60), ends: each(Ends.all) })
+  compare(scores, Options {
+    min_distance: each(0, 5, 60),
+    ends: each(Ends.all),
+    min_width: each(0.0, 2.5),
+  })
 }
 
 type Float = ordinary(F64) | largest | most_negative | tiniest
@@ -192,11 +216,19 @@ fn slow_coordinate(coordinates: [F64], place: F64) -> F64 {
 
 // The coordinates have to be small and in quarters, so that locations are exact.
 fn compare_on_axis(scores: [F64], coordinates: [F64], options: AxisOptions) {
-  AxisOptions { min_prominence, min_distance, ends, .. } = options
+  AxisOptions { min_prominence, min_distance, ends, min_width } = options
+  var waiting = slow_peaks(scores, Options { ends })
+  if min_width > 0.0 {
+    compare_on_axis(scores, coordinates, AxisOptions { ends })
+    all = peaks.find_in_scores_on_axis(scores, coordinates, AxisOptions { ends })
+    widths = Map.of(all, peak => (Int(peak.position), peak.width))
+    waiting = slow_wide_enough(waiting, widths, min_width)
+  }
+
   fast = peaks.find_in_scores_on_axis(scores, coordinates, options)
 
   // The threshold comes last here, so this also tests that raising it only removes peaks.
-  spaced = slow_spacing(slow_peaks(scores, Options { ends }), (a, b) => {
+  spaced = slow_spacing(waiting, (a, b) => {
     (slow_location(coordinates, a) - slow_location(coordinates, b)).abs() >= min_distance
   })
 
@@ -233,6 +265,24 @@ test "every five scores on three levels, with every three sizes of step, agree w
   }
 }
 
+test "coarse scores and steps agree with the slow way, with a minimum width" (
+  items: List<(Level, Level)>,
+  threshold: Level,
+  min_distance: Level,
+  quarters: Level,
+  ends: Ends,
+) {
+  direction = each(1.0, -1.0)
+  scores = items.map(item => F64(item.0))
+  steps = items.map(item => direction * F64(item.1) / 4.0)
+  compare_on_axis(scores, List.filled_by(steps.size, at => steps[..at].sum()), AxisOptions {
+    min_prominence: F64(threshold),
+    min_distance: F64(min_distance),
+    ends,
+    min_width: F64(quarters) / 4.0,
+  })
+}
+
 test "a long random walk with uneven steps agrees with the slow way" {
   direction = each(1.0, -1.0)
   var rng = random.new(each(1, 2, 3)), scores = [0.0].list(), coordinates = [-100.0].list()
@@ -245,6 +295,7 @@ test "a long random walk with uneven steps agrees with the slow way" {
     min_prominence: each(0.0, 3.0),
     min_distance: each(0.0, 0.5, 5.0, 60.0, F64.infinity()),
     ends: each(Ends.all),
+    min_width: each(0.0, 2.0),
   })
 }
 

@@ -71,12 +71,20 @@ fn main() {
       })
     }
 
+    report("{shape.name}, min_width 1", () => {
+      peaks.find_in_scores(scores, Options { min_width: 1.0 }).size
+    })
+
     coordinates = uneven_coordinates(scores.size)
     for min_distance in [0.0, 1000.0] {
       report("{shape.name} on an axis, min_distance {min_distance}", () => {
         peaks.find_in_scores_on_axis(scores, coordinates, AxisOptions { min_distance }).size
       })
     }
+
+    report("{shape.name} on an axis, min_width 0.1", () => {
+      peaks.find_in_scores_on_axis(scores, coordinates, AxisOptions { min_width: 0.1 }).size
+    })
   }
 }
 

@@ -95,3 +95,11 @@ test "the calls that score and rank items on an axis are quick too" {
   expect found.size == 149_999 and peaks.ranked_on_axis(found) == found.reversed()
   expect peaks.find_valleys_on_axis(items, at => -scores[at], at => F64(at)) == found
 }
+
+test "a minimum width is quick, whether it keeps every peak or one" {
+  scores = scores_of(each(:equal_saw, :arched_comb), 300_000)
+  coordinates = List.filled_by(scores.size, at => F64(at))
+  (min_width, kept) = each((0.25, 149_999), (1000.0, 1))
+  expect peaks.find_in_scores(scores, Options { min_width }).size == kept
+  expect peaks.find_in_scores_on_axis(scores, coordinates, AxisOptions { min_width }).size == kept
+}

@@ -36,7 +36,8 @@ fn main() {
   summits = peaks.find(words, word => F64(word.size), Options { min_distance: 2 })
   valleys = peaks.find_valleys(words, word => F64(word.size))
   spikes = peaks.find_in_scores([0.0, 1.0, 0.0, 2.0, 0.0])
-  for found in [summits, valleys, peaks.ranked(spikes)] {
+  wide = peaks.find_in_scores([0.0, 9.0, 0.0, 2.0, 4.0, 2.0, 0.0], Options { min_width: 1.5 })
+  for found in [summits, valleys, peaks.ranked(spikes), wide] {
     Console.print("{found.map(peak => peak.position)}")
   }
 
@@ -58,6 +59,7 @@ stet prove
 test "$(stet run src/main.stet)" = "[1, 3]
 [2]
 [3, 1]
+[4]
 [4]
 [1.5]
 [4, 1]

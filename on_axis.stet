@@ -136,12 +136,9 @@ pub fn find_in_scores_on_axis(
   axis.check(coordinates)
 
   all = candidates_on_axis(scores, coordinates, options.ends)
+  proof tops_have_widths(all, scores, coordinates, options.ends)
   wide = wide_on_axis(scores, coordinates, all, options.min_width)
   chosen = selection.select(wide, options.min_prominence, options.min_distance)
-  prove every each in chosen { is_in_range(measured(scores, each), scores.size) } by {
-    tops_are_measured_truly(each, scores, coordinates, options.ends)
-  }
-
   found = with_measurements(scores, coordinates, chosen)
   prove every k, peak in found {
     is_true_axis_peak(peak, scores, coordinates, options.ends)
@@ -206,6 +203,28 @@ fn wide_on_axis(
   take all: List<Candidate>,
   min_width: F64,
 ) -> List<Candidate> {
+  proved require are_finite(scores) and coordinates.size == scores.size
+  proved require every each in all {
+    each.top.first <= each.top.last < scores.size
+      and is_positive(each.prominence)
+      and is_in_range(measured(scores, each), scores.size)
+      and restated(measured(scores, each), coordinates).width >= 0.0
+  }
+
+  proved require selection.is_left_to_right(all) and selection.are_lined_up(all)
+  claim if min_width <= 0.0 { identical(result, old all) }
+  claim selection.is_left_to_right(result) and selection.are_lined_up(result)
+  claim every each in result {
+    selection.has(old all, each)
+      and restated(measured(scores, each), coordinates).width >= min_width
+  }
+
+  claim every each in old all {
+    if restated(measured(scores, each), coordinates).width >= min_width {
+      selection.has(result, each)
+    }
+  }
+
   if min_width <= 0.0 { return all }
   is_wide = with_measurements(scores, coordinates, all).map(peak => peak.width >= min_width)
   selection.marked(all, is_wide)
@@ -281,7 +300,8 @@ spec fn is_within_axis(peak: AxisPeak, coordinates: [F64]) -> Bool {
     and peak.width >= 0.0
 }
 
-// Whether a top was found, is under the threshold, or is too near a found peak that outranks it.
+// Whether a top was found, is under the threshold, is too narrow, or is too near a found peak that
+// outranks it.
 spec fn is_accounted_for_on_axis(
   first: Int,
   last: Int,
@@ -295,7 +315,10 @@ spec fn is_accounted_for_on_axis(
   at = (first + last) / 2
   location = blend(coordinates[first], coordinates[last], 0.5)
   rise = slow_prominence(scores, first, options.ends)
+  left = coordinate_of(coordinates, F64(at) - slow_reach_left(scores, at, rise, at))
+  right = coordinate_of(coordinates, F64(at) + slow_reach_right(scores, at, rise, at))
   rise < options.min_prominence
+    or (options.min_width > 0.0 and max(left, right) - min(left, right) < options.min_width)
     or (any peak in found { peak.first == first and peak.last == last })
     or any peak in found {
       gap(peak.location, location) < options.min_distance

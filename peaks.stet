@@ -144,10 +144,13 @@ pub fn find_in_scores(scores: [F64], options: Options = Options {}) -> List<Peak
   check_scores(scores)
 
   all = candidates_by_position(scores, options.ends)
-  proof gaps_count_items(all, scores.size, options)
+  prove every each in all { is_in_range(measured(scores, each), scores.size) } by {
+    true_peaks_are_in_range(measured(scores, each), scores, options.ends)
+  }
 
   // Narrow peaks go before spacing, so that a spike can't crowd out a peak and then vanish itself.
   wide = wide_in_items(scores, all, options.min_width)
+  proof gaps_count_items(wide, scores.size, options)
   found = with_widths(scores, selection.select(wide, options.min_prominence, options.spacing()))
   prove every peak in found { is_in_range(peak, scores.size) } by {
     true_peaks_are_in_range(peak, scores, options.ends)
@@ -218,6 +221,24 @@ fn candidates(scores: [F64], ends: Ends, locate: pure fn(Top) -> F64) -> List<Ca
 }
 
 fn wide_in_items(scores: [F64], take all: List<Candidate>, min_width: F64) -> List<Candidate> {
+  proved require are_finite(scores) and every each in all {
+    each.top.first <= each.top.last < scores.size
+      and is_positive(each.prominence)
+      and is_in_range(measured(scores, each), scores.size)
+  }
+
+  proved require selection.is_left_to_right(all) and selection.are_lined_up(all)
+  claim if min_width <= 0.0 { identical(result, old all) }
+  claim selection.is_left_to_right(result) and selection.are_lined_up(result)
+  claim every each in result {
+    selection.has(old all, each) and measured(scores, each).width >= min_width
+  }
+
+  claim every each in old all {
+    if measured(scores, each).width >= min_width { selection.has(result, each) }
+  }
+
+  // No width is negative, so there's no need to measure them.
   if min_width <= 0.0 { return all }
   selection.marked(all, with_widths(scores, all).map(peak => peak.width >= min_width))
 }
@@ -300,7 +321,8 @@ spec fn is_limited_by_twins(peak: Peak, scores: [F64]) -> Bool {
   }
 }
 
-// Whether a top was found, is under the threshold, or is too near a found peak that outranks it.
+// Whether a top was found, is under the threshold, is too narrow, or is too near a found peak that
+// outranks it.
 spec fn is_accounted_for(
   first: Int,
   last: Int,
@@ -312,7 +334,9 @@ spec fn is_accounted_for(
 
   at = (first + last) / 2
   rise = slow_prominence(scores, first, options.ends)
+  breadth = slow_reach_left(scores, at, rise, at) + slow_reach_right(scores, at, rise, at)
   rise < options.min_prominence
+    or (options.min_width > 0.0 and breadth < options.min_width)
     or (any peak in found { peak.first == first and peak.last == last })
     or any peak in found {
       -options.min_distance < peak.position - at < options.min_distance

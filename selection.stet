@@ -96,6 +96,7 @@ fn ranking(candidates: [Candidate]) -> List<Int> {
 internal fn marked(candidates: [Candidate], is_kept: [Bool]) -> List<Candidate> {
   proved require is_left_to_right(candidates) and is_kept.size == candidates.size
   claim is_left_to_right(result)
+  claim if are_lined_up(candidates) { are_lined_up(result) }
   claim every each in result {
     any k in 0..candidates.size { is_kept[k] and identical(each, candidates[k]) }
   }
@@ -106,9 +107,14 @@ internal fn marked(candidates: [Candidate], is_kept: [Bool]) -> List<Candidate> 
 
   var kept = List<Candidate>()
   for k, candidate in candidates {
+    invariant is_left_to_right(kept) and every each in kept {
+      any done in 0..k { is_kept[done] and identical(each, candidates[done]) }
+    }
+
     if is_kept[k] { kept.push(candidate) }
   }
 
+  proof survivors_stay_lined_up(kept, candidates)
   kept
 }
 
@@ -218,6 +224,6 @@ spec fn crowd_size(candidates: [Candidate], winner: Candidate, min_distance: F64
   candidates.count(each => is_near(each, winner, min_distance))
 }
 
-spec fn has(candidates: [Candidate], candidate: Candidate) -> Bool {
+pub spec fn has(candidates: [Candidate], candidate: Candidate) -> Bool {
   any each in candidates { identical(each, candidate) }
 }

@@ -1,12 +1,12 @@
 // The rules that compare two searches, and the lemmas that on_axis.stet uses.
 part of peaks
 
-pub proof fn without_spacing_coordinates_change_no_peak(
+pub proof fn coordinates_alone_change_no_peak(
   scores: [F64],
   coordinates: [F64],
   options: AxisOptions,
 ) {
-  require options.min_distance <= 0.0
+  require options.min_distance <= 0.0, options.min_width <= 0.0
 
   spec plain = Options { min_prominence: options.min_prominence, ends: options.ends }
   claim if find_in_scores_on_axis(scores, coordinates, options) returns found {
@@ -23,8 +23,11 @@ pub proof fn without_spacing_coordinates_change_no_peak(
   if can_be_searched(scores, coordinates, options) {
     on_axis = candidates_on_axis(scores, coordinates, options.ends)
     by_position = candidates_by_position(scores, options.ends)
-    these = selection.select(on_axis, options.min_prominence, options.min_distance)
-    those = selection.select(by_position, options.min_prominence, plain.spacing())
+    tops_have_widths(on_axis, scores, coordinates, options.ends)
+    these_wide = wide_on_axis(scores, coordinates, on_axis, options.min_width)
+    those_wide = wide_in_items(scores, by_position, plain.min_width)
+    these = selection.select(these_wide, options.min_prominence, options.min_distance)
+    those = selection.select(those_wide, options.min_prominence, plain.spacing())
     tops_are_unique(on_axis, by_position, scores, options.ends)
     filtering_ignores_locations(on_axis, by_position, options.min_prominence)
     prove differ_only_in_location(these, those)
@@ -77,15 +80,13 @@ pub proof fn raising_the_threshold_only_removes_peaks_on_axis(
 
   if can_be_searched(scores, coordinates, options) {
     all = candidates_on_axis(scores, coordinates, options.ends)
-    many = selection.select(all, options.min_prominence, options.min_distance)
-    few = selection.select(all, higher, options.min_distance)
+    tops_have_widths(all, scores, coordinates, options.ends)
+    wide = wide_on_axis(scores, coordinates, all, options.min_width)
+    many = selection.select(wide, options.min_prominence, options.min_distance)
+    few = selection.select(wide, higher, options.min_distance)
     selection.higher_threshold_filters(
-      all, many, few, options.min_prominence, higher, options.min_distance,
+      wide, many, few, options.min_prominence, higher, options.min_distance,
     )
-    prove every each in all { is_in_range(measured(scores, each), scores.size) } by {
-      tops_are_measured_truly(each, scores, coordinates, options.ends)
-    }
-
     placing_commutes_with_filtering(
       scores,
       coordinates,
@@ -95,6 +96,24 @@ pub proof fn raising_the_threshold_only_removes_peaks_on_axis(
       with_measurements(scores, coordinates, few),
       higher,
     )
+  }
+}
+
+pub proof fn minimum_width_changes_no_measurement_on_axis(
+  scores: [F64],
+  coordinates: [F64],
+  options: AxisOptions,
+  min_width: F64,
+) {
+  spec changed = AxisOptions { ..options, min_width }
+  claim if find_in_scores_on_axis(scores, coordinates, options) returns these {
+    if find_in_scores_on_axis(scores, coordinates, changed) returns those {
+      every a in these {
+        every b in those {
+          if a.first <= b.last and b.first <= a.last { identical(a, b) }
+        }
+      }
+    }
   }
 }
 
@@ -142,6 +161,18 @@ proof fn placing_commutes_with_filtering(
       after[..kept],
       threshold,
     )
+  }
+}
+
+proof fn tops_have_widths(all: [Candidate], scores: [F64], coordinates: [F64], ends: Ends) {
+  require coordinates.size == scores.size, scores.size <= 1 << 48, are_finite(scores)
+  require are_in_order(coordinates), span_fits(coordinates), are_the_tops(all, scores, ends)
+  claim every each in all {
+    is_in_range(measured(scores, each), scores.size)
+      and restated(measured(scores, each), coordinates).width >= 0.0
+  } by {
+    true_peaks_are_in_range(measured(scores, each), scores, ends)
+    restated_peaks_are_within_axis(measured(scores, each), coordinates)
   }
 }
 

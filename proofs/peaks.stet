@@ -1,4 +1,4 @@
-// The rule that compares two thresholds, and the lemmas that peaks.stet uses.
+// The rules that compare two searches, and the lemmas that peaks.stet uses.
 part of peaks
 
 pub proof fn raising_the_threshold_only_removes_peaks(
@@ -16,10 +16,15 @@ pub proof fn raising_the_threshold_only_removes_peaks(
 
   if are_finite(scores) and differences_fit(scores) {
     all = candidates_by_position(scores, options.ends)
-    many = selection.select(all, options.min_prominence, options.spacing())
-    few = selection.select(all, higher, options.spacing())
+    prove every each in all { is_in_range(measured(scores, each), scores.size) } by {
+      true_peaks_are_in_range(measured(scores, each), scores, options.ends)
+    }
+
+    wide = wide_in_items(scores, all, options.min_width)
+    many = selection.select(wide, options.min_prominence, options.spacing())
+    few = selection.select(wide, higher, options.spacing())
     selection.higher_threshold_filters(
-      all,
+      wide,
       many,
       few,
       options.min_prominence,
@@ -34,6 +39,19 @@ pub proof fn raising_the_threshold_only_removes_peaks(
       with_widths(scores, few),
       higher,
     )
+  }
+}
+
+// Peaks from two searches are the same peak if their tops share an item.
+pub proof fn minimum_width_changes_no_measurement(scores: [F64], options: Options, min_width: F64) {
+  claim if find_in_scores(scores, options) returns these {
+    if find_in_scores(scores, Options { ..options, min_width }) returns those {
+      every a in these {
+        every b in those {
+          if a.first <= b.last and b.first <= a.last { identical(a, b) }
+        }
+      }
+    }
   }
 }
 

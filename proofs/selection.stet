@@ -62,6 +62,14 @@ proof fn rank_is_better(winner: Candidate, loser: Candidate, all: [Candidate]) {
   if all.size > 0 { rank_is_better(winner, loser, all[..all.size - 1]) }
 }
 
+proof fn survivors_stay_lined_up(kept: [Candidate], all: [Candidate]) {
+  require is_left_to_right(all), is_left_to_right(kept), every each in kept { has(all, each) }
+  claim if are_lined_up(all) { are_lined_up(kept) }
+
+  prove if run_upward(all) { run_upward(kept) }
+  prove if run_downward(all) { run_downward(kept) }
+}
+
 spec fn is_clear_of(candidate: Candidate, winners: [Candidate], min_distance: F64) -> Bool {
   every winner in winners { not is_near(candidate, winner, min_distance) }
 }

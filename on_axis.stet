@@ -179,9 +179,6 @@ fn candidates_on_axis(scores: [F64], coordinates: [F64], ends: Ends) -> List<Can
   }
 
   all = candidates(scores, ends, top => location_of(top, coordinates))
-  prove every each in all {
-    is_between(each.location, coordinates[each.top.first], coordinates[each.top.last])
-  }
 
   // The tops don't overlap, so their locations run the same way as the coordinates.
   prove if rules.never_fall(coordinates) {

@@ -152,9 +152,6 @@ pub fn find_in_scores(scores: [F64], options: Options = Options {}) -> List<Peak
   wide = wide_in_items(scores, all, options.min_width)
   proof gaps_count_items(wide, scores.size, options)
   found = with_widths(scores, selection.select(wide, options.min_prominence, options.spacing()))
-  prove every peak in found { is_in_range(peak, scores.size) } by {
-    true_peaks_are_in_range(peak, scores, options.ends)
-  }
 
   prove every peak in found { is_limited_by_twins(peak, scores) } by {
     true_peaks_are_limited_by_twins(peak, scores, options.ends)

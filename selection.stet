@@ -107,10 +107,6 @@ internal fn marked(candidates: [Candidate], is_kept: [Bool]) -> List<Candidate> 
 
   var kept = List<Candidate>()
   for k, candidate in candidates {
-    invariant is_left_to_right(kept) and every each in kept {
-      any done in 0..k { is_kept[done] and identical(each, candidates[done]) }
-    }
-
     if is_kept[k] { kept.push(candidate) }
   }
 

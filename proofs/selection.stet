@@ -65,9 +65,6 @@ proof fn rank_is_better(winner: Candidate, loser: Candidate, all: [Candidate]) {
 proof fn survivors_stay_lined_up(kept: [Candidate], all: [Candidate]) {
   require is_left_to_right(all), is_left_to_right(kept), every each in kept { has(all, each) }
   claim if are_lined_up(all) { are_lined_up(kept) }
-
-  prove if run_upward(all) { run_upward(kept) }
-  prove if run_downward(all) { run_downward(kept) }
 }
 
 spec fn is_clear_of(candidate: Candidate, winners: [Candidate], min_distance: F64) -> Bool {

@@ -36,6 +36,7 @@ That counts in items. If yours are unevenly spaced, see [Uneven data](#uneven-da
 |-|-|-|
 | `min_prominence` | 0 | Less prominent peaks are left out. |
 | `min_distance` | 0 | Any two positions differ by at least this many items. Peaks claim their places in the order of `ranked`, and one that loses its place crowds out no other. |
+| `min_width` | 0 | Narrower peaks are left out. See [Spikes](#spikes). |
 | `ends` | `:cut_off` | What lies beyond the ends. See below. |
 
 | A Peak's field | Meaning |
@@ -87,7 +88,7 @@ Coordinates are finite, and either never fall or never rise. The first two that 
 | `find_in_scores_on_axis(scores, coordinates, options)` | The same as `find_on_axis`, for two lists of F64. |
 | `ranked_on_axis(found)` | The peaks in the order of `ranked`. |
 
-`AxisOptions` is like `Options`, but its `min_distance` is an F64 in the coordinates' units. Two peaks crowd each other if the larger location minus the smaller is less than that. There's no allowance for rounding, so peaks at 0.1 and 0.3 are a little under 0.2 apart. The default is 0. Zero or less asks for no spacing, even of peaks at one location, and infinity keeps only the best.
+`AxisOptions` is like `Options`, but its `min_width` and `min_distance` are both F64s in the coordinates' units. Two peaks crowd each other if the larger location minus the smaller is less than `min_distance`. There's no allowance for rounding, so peaks at 0.1 and 0.3 are a little under 0.2 apart. The default is 0. Zero or less asks for no spacing, even of peaks at one location, and infinity keeps only the best.
 
 | An AxisPeak's field | Meaning |
 |-|-|
@@ -96,6 +97,15 @@ Coordinates are finite, and either never fall or never rise. The first two that 
 | `left_edge`, `right_edge` | A Peak's edges, as coordinates. An edge a third of the way from one item to the next lies a third of the way between their coordinates. On a falling axis, the left edge is the larger. |
 | `width` | The distance between the edges. It may be 0, and is never negative. |
 | `centre` | Midway between the edges, which places a noisy line better than its top does. |
+
+## Spikes
+A cosmic ray or a sensor glitch makes a spike that's one reading wide, and often too prominent for any threshold to remove. `min_width` leaves out each peak or valley whose `width` is less than it. In `0 9 0 2 4 2 0` the widths are 1 and 2, so `Options { min_width: 1.5 }` keeps only the second peak.
+- It's an F64, in items. On an axis it's in the coordinates' units, so they affect which peaks are wide enough.
+- An equal width is enough, and there's no allowance for rounding. Zero or less leaves nothing out, even a peak of width 0. Infinity leaves everything out.
+- Narrow peaks are left out before spacing, so they crowd out no others. With a `min_distance`, raising `min_width` can therefore bring back a peak that a spike had crowded out.
+- The scores are never smoothed, and a peak that's left out still shapes the prominence and width of the others.
+
+**A spike that sits on a real line can take that line's prominence, so the line may be lost with it.** A `min_width` of 2 keeps the line in `0 2 4 6 5 4 2 0`, but finds nothing in `0 2 4 6 5 30 2 0`.
 
 ## Equally high peaks
 Rounded data often reaches the same highest value several times on one summit. The earliest of those tops counts as the highest and gets the summit's prominence. Each later one is measured from a dip, so `min_prominence` removes the repeats. In `0 5 3 5 0`, the prominences are 5 and 2. **This differs from SciPy,** which gives both 5.
@@ -117,7 +127,7 @@ In `0 10 2 5 4`, the prominences are 8 and 1 if it was cut off, and 10 and 3 if 
 Nothing is skipped silently. A search fails with a `Problem`, or with your scoring function's own failure.
 - `:not_finite(position)` names the first score that's NaN or infinite. Fill or cut out the gaps in your data first.
 - `:range_too_wide` means that the highest score minus the lowest overflows an F64.
-- `:threshold_is_nan` means that `min_prominence` is NaN.
+- `:threshold_is_nan` means that `min_prominence` or `min_width` is NaN.
 
 A search on an axis can also fail with an `AxisProblem`. A failure of either of your functions ends it at once. Otherwise it reports the first of these that applies, even if there are no peaks.
 
@@ -133,7 +143,9 @@ A search on an axis can also fail with an `AxisProblem`. A failure of either of 
 ## Speed
 Peaks and prominences take linear time. Spacing adds a sort of the peaks that meet the threshold, and each peak that's returned adds two binary searches for its width. A search makes a reversed copy of the scores while it works. In bench/main.stet, ten million scores took 0.2 s for smooth waves, about 1 s for noise and 2.3 s for the worst shape, with under 700 MB of memory.
 
-Coordinates add only linear work. On the same scores, `find_in_scores_on_axis` took up to 0.3 s longer, with under 850 MB.
+Coordinates add only linear work. On the same scores, `find_in_scores_on_axis` took up to 0.3 s longer, with under 1 GB.
+
+A `min_width` above 0 first measures the width of every peak, even those under the threshold. On the same scores, the slowest search then took 5.4 s, within the same bounds on memory.
 
 ## What's proved
 These hold for all scores, coordinates and options, if memory doesn't run out. rules.stet defines the slow way, in floating point, and the proofs take Stet's own library, such as its sort, as correct.
@@ -143,17 +155,19 @@ For `find_in_scores`:
 - Its prominence, edges and width are what a walk outward from it gives, an item at a time.
 - Of two equally high peaks, the later is never more prominent than the drop to the lowest score between them.
 - No measurement is NaN or infinite, even for the largest and smallest floats. A prominence is above 0, each edge lies between the top and that end of the sequence, and a width is between `last - first` and the distance from end to end.
-- Returned peaks are at least `min_distance` apart. A peak is missing only if it's under the threshold, or too near a returned peak that outranks it.
+- No returned peak is narrower than `min_width`. A peak that's returned at two minimum widths is the same at both, to the last bit.
+- Returned peaks are at least `min_distance` apart. A peak is missing only if it's under the threshold, narrower than a `min_width` that's above 0, or too near a returned peak that outranks it.
 - Raising the threshold only removes the peaks that fall under it, with or without spacing. The rest stay the same to the last bit.
 - `ranked` returns the same peaks, in the order described, never panics and always ends. If you make up a Peak whose prominence is NaN, it goes last.
 - `find_in_scores` fails exactly on the bad input above, never panics and always ends.
 
 For `find_in_scores_on_axis`:
 - Everything that's returned is a real peak, returned once, in order, with the slow walk's prominence, and at least as prominent as you asked.
-- With no spacing, it finds the same peaks as `find_in_scores`, with the same prominences.
+- With no spacing and no minimum width, it finds the same peaks as `find_in_scores`, with the same prominences.
 - Its edges are the slow walk's, turned into coordinates by the weighted mean in rules.stet, which also gives the location and centre. The width is the larger edge minus the smaller.
 - No measurement is NaN or infinite, and no width is negative. The location and centre lie between the edges, and the edges within the coordinates' range. That relies on each mean being clamped to its two coordinates, which rounding could otherwise pass.
-- Returned locations are at least `min_distance` apart. A peak is missing only if it's under the threshold, or too near a returned peak that outranks it.
+- No returned peak is narrower than `min_width`. A peak that's returned at two minimum widths is the same at both, to the last bit.
+- Returned locations are at least `min_distance` apart. A peak is missing only if it's under the threshold, narrower than a `min_width` that's above 0, or too near a returned peak that outranks it.
 - Raising the threshold only removes the peaks that fall under it, with or without spacing. The rest stay the same to the last bit.
 - What's proved of `ranked` is proved of `ranked_on_axis`.
 - It fails exactly on the bad input above, reports the first fault in the order given, never panics and always ends.
@@ -177,4 +191,4 @@ Two loops that could make a search quadratic are bounded, by counting the calls 
 - The default options, and the wording of each `Problem` and `AxisProblem`.
 - That a program which says `must terminate` and `must only panic explicitly` can import the package. Stet refuses one that says `must not panic`, since the proof that a search never panics doesn't carry over to an importer.
 
-The tests also compare the package with a separate slow version, on every short sequence of four levels or of eight extreme floats, and on generated ones. With coordinates, they compare it on short sequences with uneven steps and on long random ones, in both directions, and try extreme and generated coordinates.
+The tests also compare the package with a separate slow version, on every short sequence of four levels or of eight extreme floats, and on generated ones. With coordinates, they compare it on short sequences with uneven steps and on long random ones, in both directions, and try extreme and generated coordinates. With a minimum width, the slow version goes by the widths that the package reports, once it has checked those against its own.

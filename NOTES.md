@@ -1,7 +1,7 @@
 # Notes
 
 ## Open questions about the spec
-None.
+- Does rule 12 cover a program that takes `Options` apart with a pattern that names every field and has no `..`? I took it not to, since a new option is a new field, and only Peak and Problem were pinned for importers. Such a pattern, on `Options` or `AxisOptions`, now has to add `min_width` or `..` before it compiles. If that's too much, `min_width` could be a last parameter of each search instead.
 
 ## Rules that must always hold
 These hold for every search, with or without coordinates.

@@ -148,31 +148,31 @@ Coordinates add only linear work. On the same scores, `find_in_scores_on_axis` t
 A `min_width` above 0 first measures the width of every peak, even those under the threshold. On the same scores, the slowest search then took 5.4 s, within the same bounds on memory.
 
 ## What's proved
-These hold for all scores, coordinates and options, if memory doesn't run out. rules.stet defines the slow way, in floating point, and the proofs take Stet's own library, such as its sort, as correct.
+These hold for all scores, coordinates and options, if memory doesn't run out. The proofs take Stet's own library, such as its sort, as correct.
 
-For `find_in_scores`:
-- Everything that's returned is a real peak, returned once, in order, and at least as prominent as you asked.
-- Its prominence, edges and width are what a walk outward from it gives, an item at a time.
+Measurements are proved to match *the slow way*, which walks outward from a peak an item at a time, as rules.stet defines. It uses floating point, so they aren't proved to be close to what exact arithmetic gives. Where a score is halfway down a peak, rounding can move an edge by whole items: `1 3 2 2 2 1` has width 1.5, but `0.1 0.3 0.2 0.2 0.2 0.1` has width 3.5.
+
+For both `find_in_scores` and `find_in_scores_on_axis`:
+- Everything that's returned is a real peak, returned once and in order.
+- Each peak's prominence, edges and width are what the slow way gives. On an axis, so are its location and centre.
+- No measurement is NaN or infinite, even for the largest and smallest floats. A prominence is above 0, and a width is never negative.
+- Returned peaks meet `min_prominence` and `min_width`, and are at least `min_distance` apart.
+- A peak is missing only if it's under `min_prominence`, narrower than `min_width`, or too near a returned peak that outranks it.
+- Raising `min_prominence` only removes the peaks that fall under it, with or without spacing. The rest stay exactly the same.
+- Changing `min_width` never changes a peak's position or measurements.
+- The search fails exactly on the bad input above, and reports the first fault in the order of that table. It never panics, and always ends.
+
+For `find_in_scores`, also:
 - Of two equally high peaks, the later is never more prominent than the drop to the lowest score between them.
-- No measurement is NaN or infinite, even for the largest and smallest floats. A prominence is above 0, each edge lies between the top and that end of the sequence, and a width is between `last - first` and the distance from end to end.
-- No returned peak is narrower than `min_width`. A peak that's returned at two minimum widths is the same at both, to the last bit.
-- Returned peaks are at least `min_distance` apart. A peak is missing only if it's under the threshold, narrower than a `min_width` that's above 0, or too near a returned peak that outranks it.
-- Raising the threshold only removes the peaks that fall under it, with or without spacing. The rest stay the same to the last bit.
-- `ranked` returns the same peaks, in the order described, never panics and always ends. If you make up a Peak whose prominence is NaN, it goes last.
-- `find_in_scores` fails exactly on the bad input above, never panics and always ends.
+- Each edge lies between the top and that end of the sequence. A width is at least `last - first`, and at most the distance from end to end.
 
-For `find_in_scores_on_axis`:
-- Everything that's returned is a real peak, returned once, in order, with the slow walk's prominence, and at least as prominent as you asked.
+For `find_in_scores_on_axis`, also:
 - With no spacing and no minimum width, it finds the same peaks as `find_in_scores`, with the same prominences.
-- Its edges are the slow walk's, turned into coordinates by the weighted mean in rules.stet, which also gives the location and centre. The width is the larger edge minus the smaller.
-- No measurement is NaN or infinite, and no width is negative. The location and centre lie between the edges, and the edges within the coordinates' range. That relies on each mean being clamped to its two coordinates, which rounding could otherwise pass.
-- No returned peak is narrower than `min_width`. A peak that's returned at two minimum widths is the same at both, to the last bit.
-- Returned locations are at least `min_distance` apart. A peak is missing only if it's under the threshold, narrower than a `min_width` that's above 0, or too near a returned peak that outranks it.
-- Raising the threshold only removes the peaks that fall under it, with or without spacing. The rest stay the same to the last bit.
-- What's proved of `ranked` is proved of `ranked_on_axis`.
-- It fails exactly on the bad input above, reports the first fault in the order given, never panics and always ends.
+- A peak's location and centre lie between its edges, and the edges lie within the coordinates' range. A place between two coordinates is clamped to them, so that rounding can't break this.
 
-The searches of items are generic, so these are proved for the sample items and functions in proved.stet, and not for yours.
+`ranked` and `ranked_on_axis` return the peaks that you gave them, in the order described. They never panic, and always end. If you make up a peak whose prominence is NaN, it goes last.
+
+The other four searches take any type of item. These rules are proved for the sample types and functions in proved.stet, and not for yours:
 - `find` gives what `find_in_scores` does for the items' scores: the same peaks, or the same `Problem`.
 - `find_valleys` gives what `find` does for the negated scores: the same peaks, or the same `Problem`.
 - Both call `score` once for each item, in order. If it fails, they stop there and pass that failure on, whatever else is wrong.
@@ -180,14 +180,14 @@ The searches of items are generic, so these are proved for the sample items and 
 - Those two call `score` and `coordinate` once each for each item, in order. They stop at the first failure, with an item's score before its coordinate, and pass it on, whatever else is wrong.
 - None of the four panics, and all always end.
 
-Two loops that could make a search quadratic are bounded, by counting the calls of a helper that each pass makes. Work that doesn't call those helpers isn't counted.
-- Each of the two sweeps for prominence runs its inner loop at most once for each item.
+Linear time is only partly proved. The proofs count one kind of step in each of two loops that could make a search quadratic, and no other work:
+- Finding prominences takes one sweep in each direction, and each sweep's inner loop runs no more times in all than there are items.
 - Apart from its sort, spacing compares positions or locations at most four times as often as there are peaks.
 
 ## What's only tested
 - That searches and ranking, with or without coordinates, don't take quadratic time. They're run on 300,000 scores or more, in shapes that make simpler methods for flat tops, prominence, sorting, spacing and edges run out of steps or time. Those include both kinds of `ends`, and scores near -2,000,000,000. But tests can't try every range of scores, so slow work outside the two counted loops could still go unnoticed. The times and memory under Speed were measured by hand, and no test checks them.
 - That a Peak's `width` is `right_edge - left_edge`, apart from rounding.
-- That an AxisPeak's location, edges and centre are within rounding of the exact ones.
+- That turning a peak's top and edges into coordinates, and finding its centre, adds no error but rounding.
 - The default options, and the wording of each `Problem` and `AxisProblem`.
 - That a program which says `must terminate` and `must only panic explicitly` can import the package. Stet refuses one that says `must not panic`, since the proof that a search never panics doesn't carry over to an importer.
 

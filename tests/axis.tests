@@ -1,5 +1,6 @@
 // What a search with coordinates measures, and how it spaces peaks.
 import peaks { AxisOptions, AxisPeak, Options }
+import ./helpers { positions, positions_on_axis }
 
 // The location, left edge, right edge, width and centre.
 fn measurements(peak: AxisPeak) -> List<F64> {
@@ -10,17 +11,15 @@ fn expect_about(peak: AxisPeak, expected: [F64; 5]) {
   for k, value in measurements(peak) { expect value.is_near(expected[k], 1e-14 * expected[k]) }
 }
 
-fn positions(found: [AxisPeak]) -> List<Int> { found.map(peak => Int(peak.position)) }
-
 test "a peak is measured in the coordinates' units" {
   found = peaks.find_in_scores_on_axis([0.0, 2.0, 8.0, 6.0, 0.0], [10.0, 11.0, 14.0, 16.0, 22.0])
-  expect positions(found) == [2] and found[0].prominence == 8.0
+  expect positions_on_axis(found) == [2] and found[0].prominence == 8.0
   expect_about(found[0], [14.0, 12.0, 18.0, 6.0, 15.0])
 }
 
 test "on a falling axis, the left edge is the larger" {
   found = peaks.find_in_scores_on_axis([0.0, 2.0, 8.0, 6.0, 0.0], [22.0, 21.0, 18.0, 16.0, 10.0])
-  expect positions(found) == [2] and found[0].prominence == 8.0
+  expect positions_on_axis(found) == [2] and found[0].prominence == 8.0
   expect_about(found[0], [18.0, 20.0, 14.0, 6.0, 17.0])
 }
 
@@ -54,7 +53,7 @@ test "spacing goes by locations, which aren't rounded down as positions are" {
   expect found.map(peak => (peak.position, peak.location)) == [(1, 1.5)]
 
   by_items = peaks.find_in_scores(scores, Options { min_distance: 3 })
-  expect by_items.map(peak => Int(peak.position)) == [1, 4]
+  expect positions(by_items) == [1, 4]
 }
 
 test "spacing makes no allowance for rounding" {
@@ -85,7 +84,7 @@ test "an edge between two equal coordinates is exactly there, however it rounds"
 
 test "coordinates may be too large to add" {
   found = peaks.find_in_scores_on_axis([0.0, 1.0, 1.0, 0.0], [1e308, 1.2e308, 1.4e308, 1.6e308])
-  expect positions(found) == [1]
+  expect positions_on_axis(found) == [1]
   expect_about(found[0], [1.3e308, 1.1e308, 1.5e308, 4e307, 1.3e308])
 }
 
@@ -105,19 +104,19 @@ test "by default, every search on an axis keeps faint and close peaks, and leave
     peaks.find_valleys_on_axis(scores, score => -score, _ => 1.0),
   )
 
-  expect positions(found) == [2, 4]
+  expect positions_on_axis(found) == [2, 4]
 }
 
 test "peaks on an axis are ranked by prominence" {
-  expect positions(peaks.ranked_on_axis(three_peaks())) == [5, 7, 1]
+  expect positions_on_axis(peaks.ranked_on_axis(three_peaks())) == [5, 7, 1]
 }
 
 test "a tie goes to the earlier item, even on a falling axis" {
   scores = [0.0, 5.0, 0.0, 5.0, 0.0]
   coordinates = [4.0, 3.0, 2.0, 1.0, 0.0]
   found = peaks.find_in_scores_on_axis(scores, coordinates)
-  expect positions(peaks.ranked_on_axis(found.reversed())) == [1, 3]
+  expect positions_on_axis(peaks.ranked_on_axis(found.reversed())) == [1, 3]
 
   spaced = peaks.find_in_scores_on_axis(scores, coordinates, AxisOptions { min_distance: 3.0 })
-  expect positions(spaced) == [1]
+  expect positions_on_axis(spaced) == [1]
 }

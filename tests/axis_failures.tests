@@ -1,68 +1,50 @@
 // Bad input has to be refused in the same way by all three searches with coordinates.
-import peaks { AxisOptions, AxisPeak, AxisProblem }
-
-type Search = in_scores | of_items | of_valleys
-
-fn Search.run(
-  self,
-  scores: [F64],
-  coordinates: [F64],
-  options: AxisOptions = AxisOptions {},
-) -> List<AxisPeak> {
-  items = List.filled_by(scores.size, at => (scores[at], coordinates[at]))
-  match self {
-    :in_scores => peaks.find_in_scores_on_axis(scores, coordinates, options)
-    :of_items => peaks.find_on_axis(items, item => item.0, item => item.1, options)
-    :of_valleys => peaks.find_valleys_on_axis(items, item => -item.0, item => item.1, options)
-  }
-}
+import peaks { AxisOptions, AxisProblem }
+import ./helpers { search_on_axis }
 
 test "the earliest bad coordinate is reported, even if there are no peaks" {
-  search = each(Search.all)
   scores = [0.0, each(1.0, 0.0), 0.0, 0.0]
-  expect search.run(scores, [5.0, 5.0, 4.0, 6.0]) fails :coordinate_turns_back(3)
-  expect search.run(scores, [0.0, 2.0, 1.0, F64.nan()]) fails :coordinate_turns_back(2)
-  expect search.run(scores, [0.0, F64.infinity(), 1.0, 2.0]) fails :coordinate_not_finite(1)
+  expect search_on_axis(scores, [5.0, 5.0, 4.0, 6.0]) fails :coordinate_turns_back(3)
+  expect search_on_axis(scores, [0.0, 2.0, 1.0, F64.nan()]) fails :coordinate_turns_back(2)
+  expect search_on_axis(scores, [0.0, F64.infinity(), 1.0, 2.0]) fails :coordinate_not_finite(1)
 }
 
 test "a coordinate that isn't finite is reported as that, even if it also turns back" {
   var coordinates = each([1.0, 2.0, 3.0], [3.0, 2.0, 1.0])
   at = each(0..3)
   coordinates[at] = each(F64.nan(), F64.infinity(), -F64.infinity())
-  expect each(Search.all).run([0.0, 1.0, 0.0], coordinates) fails :coordinate_not_finite(at)
+  expect search_on_axis([0.0, 1.0, 0.0], coordinates) fails :coordinate_not_finite(at)
 }
 
 test "ends that are too far apart are refused, in either direction" {
   end = each(1e308, -1e308)
   scores = [0.0, each(1.0, 0.0), 0.0, 0.0]
-  expect each(Search.all).run(scores, [-end, 0.0, 0.0, end]) fails :coordinates_too_far_apart
+  expect search_on_axis(scores, [-end, 0.0, 0.0, end]) fails :coordinates_too_far_apart
 }
 
 test "the two zeros are the same coordinate" {
-  expect each(Search.all).run([0.0, 1.0, 0.0, 0.0], [0.0, -0.0, 0.0, each(1.0, -1.0)]).size == 1
+  expect search_on_axis([0.0, 1.0, 0.0, 0.0], [0.0, -0.0, 0.0, each(1.0, -1.0)]).size == 1
 }
 
-test "two empty lists give no peaks" { expect each(Search.all).run([], []).is_empty() }
+test "two empty lists give no peaks" { expect search_on_axis([], []).is_empty() }
 
 test "a NaN threshold comes first, and then a NaN distance, whatever the lists hold" {
-  search = each(Search.all)
   bad: List<F64> = each([], [F64.nan()])
   both = AxisOptions { min_prominence: F64.nan(), min_distance: F64.nan() }
-  expect search.run(bad, bad, both) fails :threshold_is_nan
-  expect search.run(bad, bad, AxisOptions { min_distance: F64.nan() }) fails :distance_is_nan
+  expect search_on_axis(bad, bad, both) fails :threshold_is_nan
+  expect search_on_axis(bad, bad, AxisOptions { min_distance: F64.nan() }) fails :distance_is_nan
 }
 
 test "a NaN minimum width is refused as a NaN threshold is, before a NaN distance" {
   bad: List<F64> = each([], [0.0, F64.nan(), 0.0])
   options = AxisOptions { min_width: F64.nan(), min_distance: each(0.0, F64.nan()) }
-  expect each(Search.all).run(bad, bad, options) fails :threshold_is_nan
+  expect search_on_axis(bad, bad, options) fails :threshold_is_nan
 }
 
 test "bad input is refused even if no peak could be wide enough" {
-  search = each(Search.all)
   options = AxisOptions { min_width: F64.infinity() }
-  expect search.run([0.0, F64.nan(), 0.0], [0.0, 1.0, 2.0], options) fails :not_finite(1)
-  expect search.run([0.0, 1.0, 0.0], [0.0, 2.0, 1.0], options) fails :coordinate_turns_back(2)
+  expect search_on_axis([0.0, F64.nan(), 0.0], [0.0, 1.0, 2.0], options) fails :not_finite(1)
+  expect search_on_axis([0.0, 1.0, 0.0], [0.0, 2.0, 1.0], options) fails :coordinate_turns_back(2)
 }
 
 test "different lengths come after the options, and before a bad score" {
@@ -75,11 +57,10 @@ test "different lengths come after the options, and before a bad score" {
 }
 
 test "a bad score comes next, then the scores' range, a bad coordinate and their range" {
-  search = each(Search.all)
   coordinates = [0.0, F64.infinity(), 1.0, 2.0]
-  expect search.run([0.0, 1.0, 0.0, F64.nan()], coordinates) fails :not_finite(3)
-  expect search.run([-1e308, 1e308, 0.0, 0.0], coordinates) fails :range_too_wide
-  expect search.run([0.0; 3], [-1e308, 1.1e308, 1e308]) fails :coordinate_turns_back(2)
+  expect search_on_axis([0.0, 1.0, 0.0, F64.nan()], coordinates) fails :not_finite(3)
+  expect search_on_axis([-1e308, 1e308, 0.0, 0.0], coordinates) fails :range_too_wide
+  expect search_on_axis([0.0; 3], [-1e308, 1.1e308, 1e308]) fails :coordinate_turns_back(2)
 }
 
 test "each problem with an axis says what's wrong" {

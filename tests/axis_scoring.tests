@@ -1,5 +1,6 @@
 // How find_on_axis and find_valleys_on_axis call the two functions that they're given.
 import peaks { AxisOptions, AxisPeak }
+import ./helpers { Search }
 
 // Two closures can't edit one list, so they record their calls through a port.
 port Diary {
@@ -13,8 +14,6 @@ Notebook is Diary {
 }
 
 with Diary = Notebook {}
-
-type Search = for_peaks | for_valleys
 
 data Reading { id: Int, value: F64?, metres: F64? }
 data NoScore { id: Int }

@@ -1,20 +1,11 @@
 // Bad input has to be refused in the same way by all three searches.
-import peaks { Ends, Options, Peak }
-
-type Search = in_scores | of_items | of_valleys
-
-fn Search.run(self, scores: [F64], options: Options = Options {}) -> List<Peak> {
-  match self {
-    :in_scores => peaks.find_in_scores(scores, options)
-    :of_items => peaks.find(scores, score => score, options)
-    :of_valleys => peaks.find_valleys(scores, score => -score, options)
-  }
-}
+import peaks { Ends, Options }
+import ./helpers { search }
 
 test "a NaN threshold is refused, even if there are no peaks to apply it to" {
   scores: List<F64> = each([], [1.0], [1.0, 1.0, 1.0], [0.0, 1.0, 0.0])
   options = Options { min_prominence: F64.nan(), min_distance: each(0, 3), ends: each(Ends.all) }
-  expect each(Search.all).run(scores, options) fails :threshold_is_nan
+  expect search(scores, options) fails :threshold_is_nan
 }
 
 test "a bad score is refused wherever it is, even if no peak could meet the threshold" {
@@ -23,30 +14,29 @@ test "a bad score is refused wherever it is, even if no peak could meet the thre
   var scores = List.filled(size, 1.0)
   scores[at] = each(F64.nan(), F64.infinity(), -F64.infinity())
   options = Options { min_prominence: each(0.0, F64.infinity()) }
-  expect each(Search.all).run(scores, options) fails :not_finite(at)
+  expect search(scores, options) fails :not_finite(at)
 }
 
 test "a range that overflows is refused, even if there are no peaks" {
   most = F64.max_value()
   scores: List<F64> = each([-most, most], [most, 0.0, -most], [-most, most, -most])
-  expect each(Search.all).run(scores) fails :range_too_wide
+  expect search(scores) fails :range_too_wide
 }
 
 test "a NaN threshold is reported before a bad score, and a bad score before the range" {
-  search = each(Search.all)
   scores = [-F64.max_value(), F64.max_value(), F64.nan()]
-  expect search.run(scores, Options { min_prominence: F64.nan() }) fails :threshold_is_nan
-  expect search.run(scores) fails :not_finite(2)
+  expect search(scores, Options { min_prominence: F64.nan() }) fails :threshold_is_nan
+  expect search(scores) fails :not_finite(2)
 }
 
 test "a NaN minimum width is refused as a NaN threshold is, before a bad score" {
   scores: List<F64> = each([], [0.0, 1.0, 0.0], [0.0, F64.nan(), 0.0])
-  expect each(Search.all).run(scores, Options { min_width: F64.nan() }) fails :threshold_is_nan
+  expect search(scores, Options { min_width: F64.nan() }) fails :threshold_is_nan
 }
 
 test "a bad score is refused even if no peak could be wide enough" {
   options = Options { min_width: F64.infinity() }
-  expect each(Search.all).run([0.0, F64.nan(), 0.0], options) fails :not_finite(1)
+  expect search([0.0, F64.nan(), 0.0], options) fails :not_finite(1)
 }
 
 test "each problem says what's wrong" {

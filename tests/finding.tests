@@ -1,12 +1,9 @@
-import peaks { Ends, Options, Peak }
-
-fn positions(scores: [F64], ends: Ends = :cut_off) -> List<Int> {
-  peaks.find_in_scores(scores, Options { ends }).map(peak => Int(peak.position))
-}
+import peaks { Ends, Options }
+import ./helpers { positions, search }
 
 test "a peak stands above both of its neighbors" {
-  expect positions([0.0, 2.0, 1.0, 3.0, 0.0]) == [1, 3]
-  expect positions([-9.0, -2.0, -5.0]) == [1]
+  expect positions(search([0.0, 2.0, 1.0, 3.0, 0.0])) == [1, 3]
+  expect positions(search([-9.0, -2.0, -5.0])) == [1]
 }
 
 test "a flat top is one peak, at its middle" {
@@ -17,21 +14,22 @@ test "a flat top is one peak, at its middle" {
 }
 
 test "a ledge on a slope isn't a peak" {
-  expect positions([0.0, 2.0, 2.0, 3.0, 1.0, 1.0, 0.0], each(Ends.all)) == [3]
+  expect positions(search([0.0, 2.0, 2.0, 3.0, 1.0, 1.0, 0.0], Options { ends: each(Ends.all) }))
+    == [3]
 }
 
 test "the two zeros are level with each other" {
-  expect positions([-1.0, 0.0, -0.0, 0.0, -1.0]) == [2]
+  expect positions(search([-1.0, 0.0, -0.0, 0.0, -1.0])) == [2]
 }
 
 test "an empty or level sequence has no peaks" {
-  expect positions(List.filled(each(0..4), 7.0), each(Ends.all)).is_empty()
+  expect search(List.filled(each(0..4), 7.0), Options { ends: each(Ends.all) }).is_empty()
 }
 
 test "an end is a peak only in a complete sequence" {
   scores = [5.0, 1.0, 2.0, 1.0, 3.0, 3.0]
-  expect positions(scores, :cut_off) == [2]
-  expect positions(scores, :complete) == [0, 2, 4]
+  expect positions(search(scores, Options { ends: :cut_off })) == [2]
+  expect positions(search(scores, Options { ends: :complete })) == [0, 2, 4]
 }
 
 test "a score that isn't finite is refused, and the first one is named" {

@@ -1,6 +1,12 @@
 // What several files of tests share.
 import peaks { AxisOptions, AxisPeak, Options, Peak }
 
+// With so few levels, flat tops and ties are common.
+pub type Level = Int where 0 <= it <= 7
+
+// The two searches that call a scoring function.
+pub type Search = for_peaks | for_valleys
+
 // The three ways to ask for the same peaks.
 type Call = in_scores | of_items | of_valleys
 
@@ -35,5 +41,7 @@ pub fn search_on_axis(
 }
 
 pub fn positions(found: [Peak]) -> List<Int> { found.map(peak => Int(peak.position)) }
+
+pub fn positions_on_axis(found: [AxisPeak]) -> List<Int> { found.map(peak => Int(peak.position)) }
 
 pub fn prominences(found: [Peak]) -> List<F64> { found.map(peak => peak.prominence) }

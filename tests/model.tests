@@ -2,6 +2,7 @@
 // code.
 import peaks { AxisOptions, AxisProblem, Ends, Options }
 import random
+import ./helpers { Level }
 
 data Found { position: Int, first: Int, last: Int, prominence: F64 }
 
@@ -146,9 +147,6 @@ test "every sequence of up to five extreme scores agrees with the slow way" {
     }
   }
 }
-
-// With so few levels, flat tops and ties are common.
-type Level = Int where 0 <= it <= 7
 
 test "coarse scores agree with the slow way" (
   levels: List<Level>,

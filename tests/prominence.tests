@@ -1,30 +1,29 @@
 import peaks { Ends, Options }
-
-fn prominences(scores: [F64], ends: Ends = :cut_off) -> List<F64> {
-  peaks.find_in_scores(scores, Options { ends }).map(peak => peak.prominence)
-}
+import ./helpers { prominences, search }
 
 test "a peak is measured from the higher of its two saddles" {
-  expect prominences([0.0, 9.0, 1.0, 5.0, 3.0, 8.0, 0.0], each(Ends.all)) == [9.0, 2.0, 7.0]
+  expect prominences(search([0.0, 9.0, 1.0, 5.0, 3.0, 8.0, 0.0], Options { ends: each(Ends.all) }))
+    == [9.0, 2.0, 7.0]
 }
 
 test "the walk passes over lower peaks" {
   scores = [0.0, 9.0, 2.0, 4.0, 3.0, 7.0, 1.0, 8.0, 0.0]
-  expect prominences(scores, each(Ends.all)) == [9.0, 1.0, 5.0, 7.0]
+  expect prominences(search(scores, Options { ends: each(Ends.all) })) == [9.0, 1.0, 5.0, 7.0]
 }
 
 test "an equally high peak is higher ground only if it's earlier" {
-  expect prominences([0.0, 5.0, 3.0, 5.0, 0.0], each(Ends.all)) == [5.0, 2.0]
+  expect prominences(search([0.0, 5.0, 3.0, 5.0, 0.0], Options { ends: each(Ends.all) }))
+    == [5.0, 2.0]
 }
 
 test "an end may lead to higher ground only if the sequence was cut off" {
   scores = [0.0, 10.0, 2.0, 5.0, 4.0]
-  expect prominences(scores, :cut_off) == [8.0, 1.0]
-  expect prominences(scores, :complete) == [10.0, 3.0]
+  expect prominences(search(scores, Options { ends: :cut_off })) == [8.0, 1.0]
+  expect prominences(search(scores, Options { ends: :complete })) == [10.0, 3.0]
 }
 
 test "a summit finish is measured from the lowest point of the route" {
-  expect prominences([3.0, 4.0, 1.0, 9.0], :complete) == [3.0, 8.0]
+  expect prominences(search([3.0, 4.0, 1.0, 9.0], Options { ends: :complete })) == [3.0, 8.0]
 }
 
 test "a peak that just meets the threshold is kept" {
@@ -40,6 +39,6 @@ test "a threshold that isn't a number is refused" {
 
 test "scores are refused only if their difference would overflow" {
   most = F64.max_value()
-  expect prominences([0.0, most, 0.0]) == [most]
-  expect prominences([-most, most, -most]) fails :range_too_wide
+  expect prominences(search([0.0, most, 0.0])) == [most]
+  expect search([-most, most, -most]) fails :range_too_wide
 }

@@ -1,7 +1,6 @@
 // How find and find_valleys use what the caller hands them.
 import peaks { Options, Peak }
-
-type Search = for_peaks | for_valleys
+import ./helpers { Search, positions }
 
 data Unreadable { text: Text }
 
@@ -49,5 +48,5 @@ test "by default, every search keeps faint and close peaks, and leaves out the e
     peaks.find_valleys(scores, score => -score),
   )
 
-  expect found.map(peak => Int(peak.position)) == [2, 4]
+  expect positions(found) == [2, 4]
 }

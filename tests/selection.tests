@@ -1,41 +1,40 @@
 import peaks { Ends, Options, Peak }
-
-fn positions(scores: [F64], min_distance: Int) -> List<Int> {
-  peaks.find_in_scores(scores, Options { min_distance }).map(peak => Int(peak.position))
-}
+import ./helpers { Level, positions, search }
 
 test "peaks may be exactly the minimum distance apart" {
   scores = [0.0, 2.0, 0.0, 0.0, 3.0, 0.0]
-  expect positions(scores, each(Int.min_value(), 0, 1, 3)) == [1, 4]
-  expect positions(scores, each(4, Int.max_value())) == [4]
+  expect positions(search(scores, Options { min_distance: each(Int.min_value(), 0, 1, 3) }))
+    == [1, 4]
+  expect positions(search(scores, Options { min_distance: each(4, Int.max_value()) })) == [4]
 }
 
 test "the more prominent peak wins, even against a higher one" {
   // The 8 is only a shoulder of the 9, but the 5 stands alone.
-  expect positions([0.0, 9.0, 7.0, 7.0, 7.0, 8.0, 0.0, 5.0, 0.0], 3) == [1, 7]
+  scores = [0.0, 9.0, 7.0, 7.0, 7.0, 8.0, 0.0, 5.0, 0.0]
+  expect positions(search(scores, Options { min_distance: 3 })) == [1, 7]
 }
 
 test "a tie goes to the earlier peak" {
-  expect positions([0.0, 5.0, 0.0, 5.0, 0.0, 5.0, 0.0, 5.0, 0.0], 3) == [1, 5]
+  scores = [0.0, 5.0, 0.0, 5.0, 0.0, 5.0, 0.0, 5.0, 0.0]
+  expect positions(search(scores, Options { min_distance: 3 })) == [1, 5]
 }
 
 test "a peak that was crowded out can't crowd out another" {
-  expect positions([0.0, 9.0, 0.0, 8.0, 0.0, 7.0, 0.0], 3) == [1, 5]
+  scores = [0.0, 9.0, 0.0, 8.0, 0.0, 7.0, 0.0]
+  expect positions(search(scores, Options { min_distance: 3 })) == [1, 5]
 }
 
 test "ranking goes by prominence, and then by position" {
   found = peaks.find_in_scores([0.0, 9.0, 7.0, 8.0, 0.0, 5.0, 0.0, 5.0, 0.0])
   ranking = peaks.ranked(each(found, found.reversed()))
-  expect ranking.map(peak => Int(peak.position)) == [1, 5, 7, 3]
+  expect positions(ranking) == [1, 5, 7, 3]
 }
 
 test "a made-up peak whose prominence is NaN is ranked last, and the rest keep their order" {
   var found = peaks.find_in_scores([0.0, 5.0, 0.0, 9.0, 0.0, 7.0, 0.0])
   found.insert(each(0..=3), Peak { ..found[0], position: 0, prominence: F64.nan() })
-  expect peaks.ranked(found).map(peak => Int(peak.position)) == [3, 5, 1, 0]
+  expect positions(peaks.ranked(found)) == [3, 5, 1, 0]
 }
-
-type Level = Int where 0 <= it <= 7
 
 test "raising the threshold only removes peaks" (
   levels: List<Level>,

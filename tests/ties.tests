@@ -2,8 +2,9 @@
 import math { tau }
 import peaks { Ends, Options, Peak }
 import random
+import ./helpers { Level }
 
-fn search(levels: [Int], options: Options = Options {}) -> List<Peak> {
+fn find_in_levels(levels: [Int], options: Options = Options {}) -> List<Peak> {
   peaks.find(levels, level => F64(level), options)
 }
 
@@ -18,14 +19,14 @@ fn has_edges(peak: Peak, left: F64, right: F64) -> Bool {
 
 test "the later twin is measured from the dip, so a threshold removes it" {
   ends = each(Ends.all)
-  found = search([0, 5, 3, 5, 0], Options { ends })
+  found = find_in_levels([0, 5, 3, 5, 0], Options { ends })
   expect summary(found) == [(1, 5.0), (3, 2.0)]
   expect has_edges(found[0], 0.5, 3.5) and has_edges(found[1], 2.5, 3.2)
-  expect search([0, 5, 3, 5, 0], Options { min_prominence: 3.0, ends }) == found[..1]
+  expect find_in_levels([0, 5, 3, 5, 0], Options { min_prominence: 3.0, ends }) == found[..1]
 }
 
 test "a flat top isn't its own higher ground" {
-  found = search([0, 5, 5, 1, 5, 4, 5, 5, 5, 0])
+  found = find_in_levels([0, 5, 5, 1, 5, 4, 5, 5, 5, 0])
   expect summary(found) == [(1, 5.0), (4, 4.0), (7, 1.0)]
   expect has_edges(found[0], 0.5, 2.625)
   expect has_edges(found[1], 3.5, 8.4)
@@ -33,17 +34,18 @@ test "a flat top isn't its own higher ground" {
 }
 
 test "twins between higher peaks tie in the same way" {
-  expect summary(search([0, 9, 1, 5, 3, 5, 2, 8, 0])) == [(1, 9.0), (3, 3.0), (5, 2.0), (7, 7.0)]
+  expect summary(find_in_levels([0, 9, 1, 5, 3, 5, 2, 8, 0]))
+    == [(1, 9.0), (3, 3.0), (5, 2.0), (7, 7.0)]
 }
 
 test "twins with a deep dip stay prominent" {
-  expect summary(search([0, 5, 0, 5, 0])) == [(1, 5.0), (3, 5.0)]
-  expect summary(search([4, 5, 0, 5, 0])) == [(1, 1.0), (3, 5.0)]
+  expect summary(find_in_levels([0, 5, 0, 5, 0])) == [(1, 5.0), (3, 5.0)]
+  expect summary(find_in_levels([4, 5, 0, 5, 0])) == [(1, 1.0), (3, 5.0)]
 }
 
 test "an equal score at the start is higher ground, even if it isn't a peak" {
-  expect summary(search([5, 3, 5, 0], Options { ends: :complete })) == [(0, 5.0), (2, 2.0)]
-  expect summary(search([5, 3, 5, 0], Options { ends: :cut_off })) == [(2, 2.0)]
+  expect summary(find_in_levels([5, 3, 5, 0], Options { ends: :complete })) == [(0, 5.0), (2, 2.0)]
+  expect summary(find_in_levels([5, 3, 5, 0], Options { ends: :cut_off })) == [(2, 2.0)]
 }
 
 test "the earlier of two equally low valleys counts as the lower" {
@@ -51,7 +53,7 @@ test "the earlier of two equally low valleys counts as the lower" {
 }
 
 test "a later twin doesn't crowd out a separate peak" {
-  found = search([0, 6, 5, 5, 6, 0, 4, 0], Options { min_distance: 3 })
+  found = find_in_levels([0, 6, 5, 5, 6, 0, 4, 0], Options { min_distance: 3 })
   expect summary(found) == [(1, 6.0), (6, 4.0)]
 }
 
@@ -63,13 +65,14 @@ test "the two zeros tie, but scores that differ in their last bit don't" {
   expect summary(peaks.find_in_scores([0.0, 5.0, 3.0, above, 0.0])) == [(1, 2.0), (3, above)]
 }
 
-type Level = Int where 0 <= it <= 4
+// With even fewer levels, twins are commoner still.
+type LowLevel = Level where it <= 4
 
 test "a later twin is never more prominent than the drop between the two" (
-  levels: List<Level>,
+  levels: List<LowLevel>,
   ends: Ends,
 ) {
-  found = search(levels.map(level => Int(level)), Options { ends })
+  found = find_in_levels(levels.map(level => Int(level)), Options { ends })
   for k, later in found {
     height = levels[later.position]
     for earlier in found[..k] {

@@ -1,4 +1,5 @@
 import peaks { Ends, Options, Peak }
+import ./helpers { Level }
 
 test "a valley's prominence is its depth below the lower rim" {
   expect peaks.find_valleys([9, 1, 1, 5, 4], n => F64(n)) == [
@@ -17,8 +18,6 @@ test "a valley's prominence is its depth below the lower rim" {
 test "a bad score is refused in a search for valleys too" {
   expect peaks.find_valleys([1.0, F64.nan(), 1.0], score => score) fails :not_finite(1)
 }
-
-type Level = Int where 0 <= it <= 7
 
 test "valleys are the peaks of the negated scores" (
   levels: List<Level>,

@@ -17,6 +17,11 @@ test "a bad score is refused wherever it is, even if no peak could meet the thre
   expect search(scores, options) fails :not_finite(at)
 }
 
+test "of two bad scores, the first is named" {
+  bad = each(F64.nan(), F64.infinity(), -F64.infinity())
+  expect search([0.0, 1.0, bad, 0.0, bad]) fails :not_finite(2)
+}
+
 test "a range that overflows is refused, even if there are no peaks" {
   most = F64.max_value()
   scores: List<F64> = each([-most, most], [most, 0.0, -most], [-most, most, -most])
@@ -40,6 +45,7 @@ test "a bad score is refused even if no peak could be wide enough" {
 }
 
 test "each problem says what's wrong" {
+  expect "{peaks.Problem.not_finite(2)}" == "the score at position 2 isn't a finite number"
   expect "{peaks.Problem.threshold_is_nan}" == "min_prominence or min_width isn't a number"
   expect "{peaks.Problem.range_too_wide}"
     == "the highest and lowest scores are too far apart to subtract"

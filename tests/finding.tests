@@ -1,3 +1,4 @@
+// Which items are peaks.
 import peaks { Ends, Options }
 import ./helpers { positions, search }
 
@@ -32,26 +33,13 @@ test "an end is a peak only in a complete sequence" {
   expect positions(search(scores, Options { ends: :complete })) == [0, 2, 4]
 }
 
-test "a score that isn't finite is refused, and the first one is named" {
-  bad = each(F64.nan(), F64.infinity(), -F64.infinity())
-  expect peaks.find_in_scores([0.0, 1.0, bad, 0.0, bad]) fails :not_finite(2)
-  expect "{peaks.Problem.not_finite(2)}" == "the score at position 2 isn't a finite number"
-}
+test "by default, every search keeps faint and close peaks, and leaves out the ends" {
+  scores = [9.0, 0.0, 1e-300, 0.0, 5.0, 0.0, 9.0]
+  found = each(
+    peaks.find_in_scores(scores),
+    peaks.find(scores, score => score),
+    peaks.find_valleys(scores, score => -score),
+  )
 
-test "items of any type are scored once each, in order" {
-  words = ["a", "mountain", "of", "words", "here"]
-  var scored = List<Text>()
-  found = peaks.find(words, word => {
-    scored.push(word)
-    F64(word.size)
-  })
-
-  expect found.map(peak => words[peak.position]) == ["mountain", "words"]
-  expect scored == ["a", "mountain", "of", "words", "here"]
-}
-
-data Unreadable {}
-
-test "a failure of the scoring function reaches the caller" {
-  expect peaks.find(["1", "x"], text => text.to_float() else fail Unreadable {}) fails Unreadable {}
+  expect positions(found) == [2, 4]
 }

@@ -32,13 +32,7 @@ test "a peak that just meets the threshold is kept" {
   expect peaks.find_in_scores(scores, Options { min_prominence: count.0 }).size == count.1
 }
 
-test "a threshold that isn't a number is refused" {
-  options = Options { min_prominence: F64.nan() }
-  expect peaks.find_in_scores([0.0, 1.0, 0.0], options) fails :threshold_is_nan
-}
-
-test "scores are refused only if their difference would overflow" {
+test "a prominence may be as large as an F64 can hold" {
   most = F64.max_value()
   expect prominences(search([0.0, most, 0.0])) == [most]
-  expect search([-most, most, -most]) fails :range_too_wide
 }

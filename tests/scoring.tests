@@ -1,6 +1,6 @@
 // How find and find_valleys use what the caller hands them.
 import peaks { Options, Peak }
-import ./helpers { Search, positions }
+import ./helpers { Search }
 
 data Unreadable { text: Text }
 
@@ -32,21 +32,22 @@ test "each item is scored once, in order, whatever the options" {
   expect scored == texts[..size]
 }
 
+test "items of any type are scored once each, in order" {
+  words = ["a", "mountain", "of", "words", "here"]
+  var scored = List<Text>()
+  found = peaks.find(words, word => {
+    scored.push(word)
+    F64(word.size)
+  })
+
+  expect found.map(peak => words[peak.position]) == ["mountain", "words"]
+  expect scored == ["a", "mountain", "of", "words", "here"]
+}
+
 test "scoring stops at its first failure, which comes before any other problem" {
   texts: List<Text> = [each("1", "NaN"), "x", "y", "2"]
   options = Options { min_prominence: each(0.0, F64.nan()), min_width: each(0.0, F64.nan()) }
   var scored = List<Text>()
   expect each(Search.all).run(texts, options, edit scored) fails Unreadable { text: "x" }
   expect scored == texts[..2]
-}
-
-test "by default, every search keeps faint and close peaks, and leaves out the ends" {
-  scores = [9.0, 0.0, 1e-300, 0.0, 5.0, 0.0, 9.0]
-  found = each(
-    peaks.find_in_scores(scores),
-    peaks.find(scores, score => score),
-    peaks.find_valleys(scores, score => -score),
-  )
-
-  expect positions(found) == [2, 4]
 }

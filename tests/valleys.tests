@@ -15,10 +15,6 @@ test "a valley's prominence is its depth below the lower rim" {
   ]
 }
 
-test "a bad score is refused in a search for valleys too" {
-  expect peaks.find_valleys([1.0, F64.nan(), 1.0], score => score) fails :not_finite(1)
-}
-
 test "valleys are the peaks of the negated scores" (
   levels: List<Level>,
   threshold: Level,

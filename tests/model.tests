@@ -1,120 +1,33 @@
-// Compares the package with a slow version that's written from the spec and shares none of its
-// code.
+// Compares the package with the slow version in slow.tests.
 import peaks { AxisOptions, AxisProblem, Ends, Options }
 import random
 import ./helpers { Level }
-
-data Found { position: Int, first: Int, last: Int, prominence: F64 }
-
-// Returns the lowest score on a walk from a peak, and whether the walk came to higher ground. To
-// the left, that includes a score that's just as high, once the walk has come down from its own
-// top.
-fn walk(scores: [F64], from: Int, step: Int) -> (F64, Bool) {
-  var lowest = scores[from], at = from
-  while scores.get(at) is some(score) {
-    is_earlier_twin = step == -1 and score == scores[from] and lowest < scores[from]
-    if score > scores[from] or is_earlier_twin { return (lowest, true) }
-    lowest = min(lowest, score)
-    at += step
-  }
-
-  (lowest, false)
-}
-
-fn slow_prominence(scores: [F64], at: Int, ends: Ends) -> F64 {
-  var saddles = List<F64>()
-  for step in [-1, 1] {
-    (lowest, is_higher) = walk(scores, at, step)
-    if is_higher or ends == :cut_off { saddles.push(lowest) }
-  }
-
-  scores[at] - (saddles.max() else scores.min() else panic("a peak has a score"))
-}
-
-fn slow_peaks(scores: [F64], options: Options) -> List<Found> {
-  var found = List<Found>()
-  for position, height in scores {
-    var first = position, last = position
-    while scores.get(first - 1) == height { first -= 1 }
-    while scores.get(last + 1) == height { last += 1 }
-    if position != first + (last - first) / 2 { continue }
-
-    neighbors = [first - 1, last + 1].filter_map(at => scores.get(at))
-    needed = if options.ends == :cut_off { 2 } else { 1 }
-    if neighbors.size < needed or neighbors.any(score => score > height) { continue }
-
-    prominence = slow_prominence(scores, position, options.ends)
-    if prominence >= options.min_prominence {
-      found.push(Found { position, first, last, prominence })
-    }
-  }
-
-  found
-}
-
-// Keeps the best peak that's left and discards those near it, until none are left.
-fn slow_spacing(found: [Found], are_apart: fn(Found, Found) -> Bool) -> List<Found> {
-  var waiting = copy found, kept = List<Found>()
-  while not waiting.is_empty() {
-    var best = 0
-    for k, peak in waiting {
-      if peak.prominence > waiting[best].prominence { best = k }
-    }
-
-    winner = waiting.remove(best)
-    kept.push(winner)
-    waiting.retain(peak => are_apart(peak, winner))
-  }
-
-  found.filter(peak => kept.has(peak))
-}
-
-// Walks from a peak until it has fallen by half its prominence, or the sequence ends.
-fn slow_edge(scores: [F64], peak: Found, step: Int) -> F64 {
-  var at = peak.position
-  while scores.get(at + step) is some(next) {
-    fallen = (scores[peak.position] - scores[at]) / peak.prominence
-    fallen_next = (scores[peak.position] - next) / peak.prominence
-    if fallen_next >= 0.5 {
-      return F64(at) + F64(step) * (0.5 - fallen) / (fallen_next - fallen)
-    }
-
-    at += step
-  }
-
-  F64(at)
-}
-
-// A minimum width goes by the reported width to the last bit, where the slow edges may differ. So
-// each comparison takes its widths from a search that leaves nothing out, which is compared too.
-fn slow_wide_enough(found: [Found], widths: Map<Int, F64>, min_width: F64) -> List<Found> {
-  found.filter(peak => not (widths[peak.position] < min_width))
-}
+import ./slow { Found }
 
 fn compare(scores: [F64], options: Options) {
-  var waiting = slow_peaks(scores, options)
+  var waiting = slow.find(scores, options)
   if options.min_width > 0.0 {
     plain = Options { ends: options.ends }
     compare(scores, plain)
     widths = Map.of(peaks.find_in_scores(scores, plain), peak => (Int(peak.position), peak.width))
-    waiting = slow_wide_enough(waiting, widths, options.min_width)
+    waiting = slow.wide_enough(waiting, widths, options.min_width)
   }
 
   fast = peaks.find_in_scores(scores, options)
-  slow =
-    slow_spacing(waiting, (a, b) => { (a.position - b.position).abs() >= options.min_distance })
+  model =
+    slow.spaced(waiting, (a, b) => { (a.position - b.position).abs() >= options.min_distance })
 
   expect fast.map(peak => Found {
     position: peak.position,
     first: peak.first,
     last: peak.last,
     prominence: peak.prominence,
-  }) == slow
+  }) == model
 
   // The two add the same distances in different orders, so their last bits can differ.
   for k, peak in fast {
-    left = slow_edge(scores, slow[k], -1)
-    right = slow_edge(scores, slow[k], 1)
+    left = slow.edge(scores, model[k], -1)
+    right = slow.edge(scores, model[k], 1)
     expect (peak.left_edge - left).abs() < 1e-11 and (peak.right_edge - right).abs() < 1e-11
     expect (peak.width - (right - left)).abs() < 1e-11
     expect 0.0 <= peak.left_edge <= F64(peak.first)
@@ -198,50 +111,36 @@ test "any floats agree with the slow way, or are refused" (
   }
 }
 
-fn slow_location(coordinates: [F64], peak: Found) -> F64 {
-  (coordinates[peak.first] + coordinates[peak.last]) / 2.0
-}
-
-// Adds up as much of each step as lies before a place.
-fn slow_coordinate(coordinates: [F64], place: F64) -> F64 {
-  var total = coordinates[0]
-  for at in 1..coordinates.size {
-    total += (place - F64(at - 1)).clamp(0.0, 1.0) * (coordinates[at] - coordinates[at - 1])
-  }
-
-  total
-}
-
 // The coordinates have to be small and in quarters, so that locations are exact.
 fn compare_on_axis(scores: [F64], coordinates: [F64], options: AxisOptions) {
   AxisOptions { min_prominence, min_distance, ends, min_width } = options
-  var waiting = slow_peaks(scores, Options { ends })
+  var waiting = slow.find(scores, Options { ends })
   if min_width > 0.0 {
     compare_on_axis(scores, coordinates, AxisOptions { ends })
     all = peaks.find_in_scores_on_axis(scores, coordinates, AxisOptions { ends })
     widths = Map.of(all, peak => (Int(peak.position), peak.width))
-    waiting = slow_wide_enough(waiting, widths, min_width)
+    waiting = slow.wide_enough(waiting, widths, min_width)
   }
 
   fast = peaks.find_in_scores_on_axis(scores, coordinates, options)
 
   // The threshold comes last here, so this also tests that raising it only removes peaks.
-  spaced = slow_spacing(waiting, (a, b) => {
-    (slow_location(coordinates, a) - slow_location(coordinates, b)).abs() >= min_distance
+  spaced = slow.spaced(waiting, (a, b) => {
+    (slow.location(coordinates, a) - slow.location(coordinates, b)).abs() >= min_distance
   })
 
-  slow = spaced.filter(peak => peak.prominence >= min_prominence)
+  model = spaced.filter(peak => peak.prominence >= min_prominence)
   expect fast.map(peak => Found {
     position: peak.position,
     first: peak.first,
     last: peak.last,
     prominence: peak.prominence,
-  }) == slow
+  }) == model
 
   for k, peak in fast {
-    left = slow_coordinate(coordinates, slow_edge(scores, slow[k], -1))
-    right = slow_coordinate(coordinates, slow_edge(scores, slow[k], 1))
-    expect peak.location == slow_location(coordinates, slow[k])
+    left = slow.coordinate_at(coordinates, slow.edge(scores, model[k], -1))
+    right = slow.coordinate_at(coordinates, slow.edge(scores, model[k], 1))
+    expect peak.location == slow.location(coordinates, model[k])
     expect peak.left_edge.is_near(left, 1e-11) and peak.right_edge.is_near(right, 1e-11)
     expect peak.width.is_near((right - left).abs(), 1e-11)
     expect peak.centre.is_near((left + right) / 2.0, 1e-11)
@@ -297,29 +196,16 @@ test "a long random walk with uneven steps agrees with the slow way" {
   })
 }
 
-fn slow_problem(coordinates: [F64]) -> AxisProblem? {
-  for at, coordinate in coordinates {
-    if not coordinate.is_finite() { return :coordinate_not_finite(at) }
-    so_far = coordinates[..at + 1]
-    if not so_far.is_sorted() and not so_far.reversed().is_sorted() {
-      return :coordinate_turns_back(at)
-    }
-  }
-
-  overflows = coordinates.any(a => coordinates.any(b => not (a - b).is_finite()))
-  if overflows { :coordinates_too_far_apart } else { none }
-}
-
 // Expects the coordinates to be refused if they're bad, and otherwise to do no harm.
 fn try_coordinates(scores: [F64], coordinates: [F64], ends: Ends) {
   found = peaks.find_in_scores_on_axis(scores, coordinates, AxisOptions {
     ends,
   }) catch AxisProblem(problem) {
-    expect slow_problem(coordinates) == problem
+    expect slow.problem_with(coordinates) == problem
     return
   }
 
-  expect slow_problem(coordinates) is none
+  expect slow.problem_with(coordinates) is none
   plain = peaks.find_in_scores(scores, Options { ends })
   expect found.map(peak => (peak.position, peak.first, peak.last, peak.prominence))
     == plain.map(peak => (peak.position, peak.first, peak.last, peak.prominence))

@@ -1,38 +1,89 @@
 // Compares the package with the slow version in slow.tests.
-import peaks { AxisOptions, AxisProblem, Ends, Options }
+import peaks { AxisOptions, AxisPeak, AxisProblem, Ends, Options, Peak }
 import random
 import ./helpers { Level }
 import ./slow { Found }
 
+// Checks every peak's measurements, and then that the options keep the right ones unchanged.
 fn compare(scores: [F64], options: Options) {
-  var waiting = slow.find(scores, options)
-  if options.min_width > 0.0 {
-    plain = Options { ends: options.ends }
-    compare(scores, plain)
-    widths = Map.of(peaks.find_in_scores(scores, plain), peak => (Int(peak.position), peak.width))
-    waiting = slow.wide_enough(waiting, widths, options.min_width)
-  }
+  Options { min_prominence, min_distance, ends, min_width } = options
+  all = peaks.find_in_scores(scores, Options { ends })
+  model = slow.find(scores, ends)
+  expect all.size == model.size
+  for k, peak in all { expect_measured(peak, model[k], scores) }
 
-  fast = peaks.find_in_scores(scores, options)
-  model =
-    slow.spaced(waiting, (a, b) => { (a.position - b.position).abs() >= options.min_distance })
+  kept = slow.select(model, all.map(peak => peak.width), min_width, min_prominence, (a, b) => {
+    (a.position - b.position).abs() >= min_distance
+  })
 
-  expect fast.map(peak => Found {
-    position: peak.position,
-    first: peak.first,
-    last: peak.last,
-    prominence: peak.prominence,
-  }) == model
+  expect peaks.find_in_scores(scores, options) == kept.map(k => all[k])
+}
+
+// The coordinates have to be small and in quarters, so that locations are exact.
+fn compare_on_axis(scores: [F64], coordinates: [F64], options: AxisOptions) {
+  AxisOptions { min_prominence, min_distance, ends, min_width } = options
+  all = peaks.find_in_scores_on_axis(scores, coordinates, AxisOptions { ends })
+  model = slow.find(scores, ends)
+  expect all.size == model.size
+  for k, peak in all { expect_measured_on_axis(peak, model[k], scores, coordinates) }
+
+  kept = slow.select(model, all.map(peak => peak.width), min_width, min_prominence, (a, b) => {
+    (slow.location(coordinates, a) - slow.location(coordinates, b)).abs() >= min_distance
+  })
+
+  expect peaks.find_in_scores_on_axis(scores, coordinates, options) == kept.map(k => all[k])
+}
+
+fn expect_measured(peak: Peak, model: Found, scores: [F64]) {
+  Peak { position, first, last, prominence, .. } = peak
+  expect Found { position, first, last, prominence } == model
 
   // The two add the same distances in different orders, so their last bits can differ.
-  for k, peak in fast {
-    left = slow.edge(scores, model[k], -1)
-    right = slow.edge(scores, model[k], 1)
-    expect (peak.left_edge - left).abs() < 1e-11 and (peak.right_edge - right).abs() < 1e-11
-    expect (peak.width - (right - left)).abs() < 1e-11
-    expect 0.0 <= peak.left_edge <= F64(peak.first)
-    expect F64(peak.last) <= peak.right_edge <= F64(scores.size - 1)
+  left = slow.edge(scores, model, -1)
+  right = slow.edge(scores, model, 1)
+  expect (peak.left_edge - left).abs() < 1e-11 and (peak.right_edge - right).abs() < 1e-11
+  expect (peak.width - (right - left)).abs() < 1e-11
+  expect 0.0 <= peak.left_edge <= F64(first)
+  expect F64(last) <= peak.right_edge <= F64(scores.size - 1)
+}
+
+fn expect_measured_on_axis(peak: AxisPeak, model: Found, scores: [F64], coordinates: [F64]) {
+  AxisPeak { position, first, last, prominence, .. } = peak
+  expect Found { position, first, last, prominence } == model
+
+  left = slow.coordinate_at(coordinates, slow.edge(scores, model, -1))
+  right = slow.coordinate_at(coordinates, slow.edge(scores, model, 1))
+  expect peak.location == slow.location(coordinates, model)
+  expect peak.left_edge.is_near(left, 1e-11) and peak.right_edge.is_near(right, 1e-11)
+  expect peak.width.is_near((right - left).abs(), 1e-11)
+  expect peak.centre.is_near((left + right) / 2.0, 1e-11)
+}
+
+// Expects the coordinates to be refused if they're bad, and otherwise to do no harm.
+fn try_coordinates(scores: [F64], coordinates: [F64], ends: Ends) {
+  found = peaks.find_in_scores_on_axis(scores, coordinates, AxisOptions {
+    ends,
+  }) catch AxisProblem(problem) {
+    expect slow.problem_with(coordinates) == problem
+    return
   }
+
+  expect slow.problem_with(coordinates) is none
+  plain = peaks.find_in_scores(scores, Options { ends })
+  expect found.map(peak => (peak.position, peak.first, peak.last, peak.prominence))
+    == plain.map(peak => (peak.position, peak.first, peak.last, peak.prominence))
+
+  for peak in found {
+    expect peak.width.is_finite() and peak.width >= 0.0
+    for inner in [peak.location, peak.centre] {
+      row = [coordinates[0], peak.left_edge, inner, peak.right_edge, coordinates[scores.size - 1]]
+      expect row.all(place => place.is_finite()) and (row.is_sorted() or row.reversed().is_sorted())
+    }
+  }
+
+  best_only = AxisOptions { min_distance: F64.infinity(), ends }
+  expect peaks.find_in_scores_on_axis(scores, coordinates, best_only)
+    == peaks.ranked_on_axis(found).first_items(1)
 }
 
 test "every sequence of up to six scores on four levels agrees with the slow way" {
@@ -111,42 +162,6 @@ test "any floats agree with the slow way, or are refused" (
   }
 }
 
-// The coordinates have to be small and in quarters, so that locations are exact.
-fn compare_on_axis(scores: [F64], coordinates: [F64], options: AxisOptions) {
-  AxisOptions { min_prominence, min_distance, ends, min_width } = options
-  var waiting = slow.find(scores, Options { ends })
-  if min_width > 0.0 {
-    compare_on_axis(scores, coordinates, AxisOptions { ends })
-    all = peaks.find_in_scores_on_axis(scores, coordinates, AxisOptions { ends })
-    widths = Map.of(all, peak => (Int(peak.position), peak.width))
-    waiting = slow.wide_enough(waiting, widths, min_width)
-  }
-
-  fast = peaks.find_in_scores_on_axis(scores, coordinates, options)
-
-  // The threshold comes last here, so this also tests that raising it only removes peaks.
-  spaced = slow.spaced(waiting, (a, b) => {
-    (slow.location(coordinates, a) - slow.location(coordinates, b)).abs() >= min_distance
-  })
-
-  model = spaced.filter(peak => peak.prominence >= min_prominence)
-  expect fast.map(peak => Found {
-    position: peak.position,
-    first: peak.first,
-    last: peak.last,
-    prominence: peak.prominence,
-  }) == model
-
-  for k, peak in fast {
-    left = slow.coordinate_at(coordinates, slow.edge(scores, model[k], -1))
-    right = slow.coordinate_at(coordinates, slow.edge(scores, model[k], 1))
-    expect peak.location == slow.location(coordinates, model[k])
-    expect peak.left_edge.is_near(left, 1e-11) and peak.right_edge.is_near(right, 1e-11)
-    expect peak.width.is_near((right - left).abs(), 1e-11)
-    expect peak.centre.is_near((left + right) / 2.0, 1e-11)
-  }
-}
-
 test "every five scores on three levels, with every three sizes of step, agree with the slow way" {
   options = AxisOptions { min_distance: each(0.0, 0.25, 1.25), ends: each(Ends.all) }
   direction = each(1.0, -1.0)
@@ -194,33 +209,6 @@ test "a long random walk with uneven steps agrees with the slow way" {
     ends: each(Ends.all),
     min_width: each(0.0, 2.0),
   })
-}
-
-// Expects the coordinates to be refused if they're bad, and otherwise to do no harm.
-fn try_coordinates(scores: [F64], coordinates: [F64], ends: Ends) {
-  found = peaks.find_in_scores_on_axis(scores, coordinates, AxisOptions {
-    ends,
-  }) catch AxisProblem(problem) {
-    expect slow.problem_with(coordinates) == problem
-    return
-  }
-
-  expect slow.problem_with(coordinates) is none
-  plain = peaks.find_in_scores(scores, Options { ends })
-  expect found.map(peak => (peak.position, peak.first, peak.last, peak.prominence))
-    == plain.map(peak => (peak.position, peak.first, peak.last, peak.prominence))
-
-  for peak in found {
-    expect peak.width.is_finite() and peak.width >= 0.0
-    for inner in [peak.location, peak.centre] {
-      row = [coordinates[0], peak.left_edge, inner, peak.right_edge, coordinates[scores.size - 1]]
-      expect row.all(place => place.is_finite()) and (row.is_sorted() or row.reversed().is_sorted())
-    }
-  }
-
-  best_only = AxisOptions { min_distance: F64.infinity(), ends }
-  expect peaks.find_in_scores_on_axis(scores, coordinates, best_only)
-    == peaks.ranked_on_axis(found).first_items(1)
 }
 
 test "every four extreme coordinates give measurements that are in range, or are refused" {

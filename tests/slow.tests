@@ -1,10 +1,11 @@
 // A slow version of the package, which model.tests compares it with. It's written from the spec,
 // and shares nothing but types with the package or with its spec functions.
-import peaks { AxisProblem, Ends, Options }
+import peaks { AxisProblem, Ends }
 
 pub data Found { position: Int, first: Int, last: Int, prominence: F64 }
 
-pub fn find(scores: [F64], options: Options) -> List<Found> {
+// Returns every peak, from left to right.
+pub fn find(scores: [F64], ends: Ends) -> List<Found> {
   var found = List<Found>()
   for position, height in scores {
     var first = position, last = position
@@ -13,13 +14,10 @@ pub fn find(scores: [F64], options: Options) -> List<Found> {
     if position != first + (last - first) / 2 { continue }
 
     neighbors = [first - 1, last + 1].filter_map(at => scores.get(at))
-    needed = if options.ends == :cut_off { 2 } else { 1 }
+    needed = if ends == :cut_off { 2 } else { 1 }
     if neighbors.size < needed or neighbors.any(score => score > height) { continue }
 
-    prominence = prominence_at(scores, position, options.ends)
-    if prominence >= options.min_prominence {
-      found.push(Found { position, first, last, prominence })
-    }
+    found.push(Found { position, first, last, prominence: prominence_at(scores, position, ends) })
   }
 
   found
@@ -50,14 +48,24 @@ fn walk(scores: [F64], from: Int, step: Int) -> (F64, Bool) {
   (lowest, false)
 }
 
-// A minimum width goes by the reported width to the last bit, where the slow edges may differ. So
-// each comparison takes its widths from a search that leaves nothing out, which is compared too.
-pub fn wide_enough(found: [Found], widths: Map<Int, F64>, min_width: F64) -> List<Found> {
-  found.filter(peak => not (widths[peak.position] < min_width))
+// Returns the indexes of the peaks that a search keeps. A minimum width goes by the reported width
+// to the last bit, where the slow edges may differ, so the caller supplies the widths.
+pub fn select(
+  all: [Found],
+  widths: [F64],
+  min_width: F64,
+  min_prominence: F64,
+  are_apart: fn(Found, Found) -> Bool,
+) -> List<Int> {
+  wide = List.filled_by(all.size, k => k).filter(k => not (widths[k] < min_width))
+  winners = spaced(wide.map(k => all[k]), are_apart)
+
+  // The threshold comes last here, so this also tests that raising it only removes peaks.
+  wide.filter(k => winners.has(all[k]) and all[k].prominence >= min_prominence)
 }
 
 // Keeps the best peak that's left and discards those near it, until none are left.
-pub fn spaced(found: [Found], are_apart: fn(Found, Found) -> Bool) -> List<Found> {
+fn spaced(found: [Found], are_apart: fn(Found, Found) -> Bool) -> List<Found> {
   var waiting = copy found, kept = List<Found>()
   while not waiting.is_empty() {
     var best = 0
@@ -70,7 +78,7 @@ pub fn spaced(found: [Found], are_apart: fn(Found, Found) -> Bool) -> List<Found
     waiting.retain(peak => are_apart(peak, winner))
   }
 
-  found.filter(peak => kept.has(peak))
+  kept
 }
 
 // Walks from a peak until it has fallen by half its prominence, or the sequence ends.

@@ -170,100 +170,6 @@ pub fn ranked_on_axis(peaks: [AxisPeak]) -> List<AxisPeak> {
   peaks.sorted_by(peak => (-peak.prominence, peak.position))
 }
 
-fn candidates_on_axis(scores: [F64], coordinates: [F64], ends: Ends) -> List<Candidate> {
-  proved require are_finite(scores) and differences_fit(scores)
-  proved require coordinates.size == scores.size and are_in_order(coordinates)
-  claim are_the_tops(result, scores, ends) and selection.are_lined_up(result)
-  claim every each in result {
-    identical(each.location, blend(coordinates[each.top.first], coordinates[each.top.last], 0.5))
-  }
-
-  all = candidates(scores, ends, top => location_of(top, coordinates))
-
-  // The tops don't overlap, so their locations run the same way as the coordinates.
-  prove if rules.never_fall(coordinates) {
-    selection.run_upward(all)
-  } else {
-    selection.run_downward(all)
-  }
-
-  all
-}
-
-fn location_of(top: Top, coordinates: [F64]) -> F64 {
-  axis.midway(coordinates[top.first], coordinates[top.last])
-}
-
-fn wide_on_axis(
-  scores: [F64],
-  coordinates: [F64],
-  take all: List<Candidate>,
-  min_width: F64,
-) -> List<Candidate> {
-  proved require are_finite(scores) and coordinates.size == scores.size
-  proved require every each in all {
-    each.top.first <= each.top.last < scores.size
-      and is_positive(each.prominence)
-      and is_in_range(measured(scores, each), scores.size)
-      and restated(measured(scores, each), coordinates).width >= 0.0
-  }
-
-  proved require selection.is_left_to_right(all) and selection.are_lined_up(all)
-  claim if min_width <= 0.0 { identical(result, old all) }
-  claim selection.is_left_to_right(result) and selection.are_lined_up(result)
-  claim every each in result {
-    selection.has(old all, each)
-      and restated(measured(scores, each), coordinates).width >= min_width
-  }
-
-  claim every each in old all {
-    if restated(measured(scores, each), coordinates).width >= min_width {
-      selection.has(result, each)
-    }
-  }
-
-  if min_width <= 0.0 { return all }
-  is_wide = with_measurements(scores, coordinates, all).map(peak => peak.width >= min_width)
-  selection.marked(all, is_wide)
-}
-
-fn with_measurements(scores: [F64], coordinates: [F64], chosen: [Candidate]) -> List<AxisPeak> {
-  proved require are_finite(scores) and coordinates.size == scores.size
-  proved require selection.is_left_to_right(chosen) and every each in chosen {
-    each.top.first <= each.top.last < scores.size
-      and is_positive(each.prominence)
-      and is_in_range(measured(scores, each), scores.size)
-  }
-
-  claim result.size == chosen.size
-  claim every k, each in chosen {
-    identical(result[k], restated(measured(scores, each), coordinates))
-  }
-
-  with_widths(scores, chosen).map(peak => placed(peak, coordinates))
-}
-
-// Restates a peak's measurements in the coordinates' units.
-fn placed(peak: Peak, coordinates: [F64]) -> AxisPeak {
-  proved require peak.first <= peak.last < coordinates.size and is_in_range(peak, coordinates.size)
-  claim identical(result, restated(peak, coordinates))
-
-  Peak { position, first, last, .. } = peak
-  left_edge = axis.coordinate_at(coordinates, peak.left_edge)
-  right_edge = axis.coordinate_at(coordinates, peak.right_edge)
-  AxisPeak {
-    position,
-    first,
-    last,
-    prominence: peak.prominence,
-    location: location_of(Top { first, last }, coordinates),
-    width: axis.distance(left_edge, right_edge),
-    left_edge,
-    right_edge,
-    centre: axis.midway(left_edge, right_edge),
-  }
-}
-
 spec fn is_true_axis_peak(peak: AxisPeak, scores: [F64], coordinates: [F64], ends: Ends) -> Bool {
   opaque
 

@@ -2,7 +2,7 @@
 
 pub module
 
-part on_axis, proofs/peaks, proofs/on_axis
+part on_axis, stages, proofs/peaks, proofs/on_axis
 
 import ./rules {
   are_finite, are_in_order, blend, coordinate_of, differences_fit, gap, is_between, is_positive,
@@ -179,89 +179,6 @@ pub fn ranked(peaks: [Peak]) -> List<Peak> {
   peaks.sorted_by(peak => (-peak.prominence, peak.position))
 }
 
-// Positions always differ by at least 1, so that distance needs no spacing, and no sort.
-fn Options.spacing(self) -> F64 {
-  if @min_distance <= 1 { 0.0 } else { F64(@min_distance) }
-}
-
-fn candidates_by_position(scores: [F64], ends: Ends) -> List<Candidate> {
-  proved require are_finite(scores) and differences_fit(scores)
-  claim are_the_tops(result, scores, ends) and selection.are_lined_up(result)
-  claim every each in result { identical(each.location, F64(each.top.middle())) }
-
-  all = candidates(scores, ends, top => F64(top.middle()))
-  prove every j in 0..all.size {
-    every i in 0..j { all[i].location <= all[j].location }
-  } by {
-    wholes_keep_order(all[i].top.middle(), all[j].top.middle())
-  }
-
-  all
-}
-
-fn candidates(scores: [F64], ends: Ends, locate: pure fn(Top) -> F64) -> List<Candidate> {
-  proved require are_finite(scores) and differences_fit(scores)
-  claim are_the_tops(result, scores, ends)
-  claim every each in result { identical(each.location, locate(each.top)) }
-
-  found = tops.find(scores, ends)
-  prominences = prominence.measure(scores, found.map(top => top.first), ends)
-  prove every k, top in found { is_positive(prominences[k]) } by {
-    rules.tops_are_prominent(scores, top.first, top.last, ends)
-  }
-
-  List.filled_by(found.size, k => Candidate {
-    top: found[k],
-    location: locate(found[k]),
-    prominence: prominences[k],
-  })
-}
-
-fn wide_in_items(scores: [F64], take all: List<Candidate>, min_width: F64) -> List<Candidate> {
-  proved require are_finite(scores) and every each in all {
-    each.top.first <= each.top.last < scores.size
-      and is_positive(each.prominence)
-      and is_in_range(measured(scores, each), scores.size)
-  }
-
-  proved require selection.is_left_to_right(all) and selection.are_lined_up(all)
-  claim if min_width <= 0.0 { identical(result, old all) }
-  claim selection.is_left_to_right(result) and selection.are_lined_up(result)
-  claim every each in result {
-    selection.has(old all, each) and measured(scores, each).width >= min_width
-  }
-
-  claim every each in old all {
-    if measured(scores, each).width >= min_width { selection.has(result, each) }
-  }
-
-  // No width is negative, so there's no need to measure them.
-  if min_width <= 0.0 { return all }
-  selection.marked(all, with_widths(scores, all).map(peak => peak.width >= min_width))
-}
-
-fn with_widths(scores: [F64], chosen: [Candidate]) -> List<Peak> {
-  proved require are_finite(scores) and selection.is_left_to_right(chosen)
-  proved require every each in chosen {
-    each.top.middle() < scores.size and is_positive(each.prominence)
-  }
-
-  claim result.size == chosen.size
-  claim every k, each in chosen { identical(result[k], measured(scores, each)) }
-
-  positions = chosen.map(candidate => candidate.top.middle())
-  reaches = width.measure(scores, positions, chosen.map(candidate => candidate.prominence))
-  List.filled_by(chosen.size, k => Peak {
-    position: positions[k],
-    first: chosen[k].top.first,
-    last: chosen[k].top.last,
-    prominence: chosen[k].prominence,
-    width: reaches[k].left + reaches[k].right,
-    left_edge: F64(positions[k]) - reaches[k].left,
-    right_edge: F64(positions[k]) + reaches[k].right,
-  })
-}
-
 // Whether these are all the tops and nothing else, from left to right, with their prominences.
 spec fn are_the_tops(all: [Candidate], scores: [F64], ends: Ends) -> Bool {
   (every each in all {
@@ -357,38 +274,5 @@ spec fn measured(scores: [F64], candidate: Candidate) -> Peak {
     width: left + right,
     left_edge: F64(position) - left,
     right_edge: F64(position) + right,
-  }
-}
-
-fn check_scores(scores: [F64]) fails Problem {
-  claim never fails :threshold_is_nan
-  claim if succeeds { are_finite(scores) and differences_fit(scores) }
-  claim if fails :not_finite(at) {
-    at < scores.size and are_finite(scores[..at]) and not scores[at].is_finite()
-  }
-
-  claim if fails :range_too_wide { are_finite(scores) and not differences_fit(scores) }
-
-  var lowest = scores.first() else return
-  var highest = lowest
-  for at, score in scores {
-    invariant every k in 0..at { scores[k].is_finite() and lowest <= scores[k] <= highest }
-    invariant any k in 0..max(at, 1) { identical(scores[k], lowest) }
-    invariant any k in 0..max(at, 1) { identical(scores[k], highest) }
-
-    // Skipping a bad score would make up a slope across the gap, and could hide a peak or a saddle.
-    if not score.is_finite() { fail :not_finite(at) }
-    if score < lowest { lowest = score }
-    if score > highest { highest = score }
-  }
-
-  // An infinite prominence couldn't be ranked, or halved to find a width.
-  if not (highest - lowest).is_finite() { fail :range_too_wide }
-  prove every a in scores {
-    every b in scores {
-      if b <= a { (a - b).is_finite() }
-    }
-  } by {
-    difference_fits(a, b, lowest, highest)
   }
 }

@@ -169,82 +169,3 @@ pub fn ranked_on_axis(peaks: [AxisPeak]) -> List<AxisPeak> {
 
   peaks.sorted_by(peak => (-peak.prominence, peak.position))
 }
-
-spec fn is_true_axis_peak(peak: AxisPeak, scores: [F64], coordinates: [F64], ends: Ends) -> Bool {
-  opaque
-
-  require coordinates.size == scores.size, scores.size <= 1 << 56
-
-  at = peak.position
-  if not is_top(scores, peak.first, peak.last, ends) or at != (peak.first + peak.last) / 2 {
-    return false
-  }
-
-  left = coordinate_of(coordinates, F64(at) - slow_reach_left(scores, at, peak.prominence, at))
-  right = coordinate_of(coordinates, F64(at) + slow_reach_right(scores, at, peak.prominence, at))
-  peak.prominence == slow_prominence(scores, peak.first, ends)
-    and is_positive(peak.prominence)
-    and identical(peak.location, blend(coordinates[peak.first], coordinates[peak.last], 0.5))
-    and identical(peak.left_edge, left)
-    and identical(peak.right_edge, right)
-    and identical(peak.width, max(left, right) - min(left, right))
-    and identical(peak.centre, blend(left, right, 0.5))
-}
-
-// Whether the edges are within the coordinates' range, with the location and centre between them.
-spec fn is_within_axis(peak: AxisPeak, coordinates: [F64]) -> Bool {
-  opaque
-  coordinates.size > 0
-    and is_between(peak.left_edge, coordinates[0], coordinates[coordinates.size - 1])
-    and is_between(peak.right_edge, peak.left_edge, coordinates[coordinates.size - 1])
-    and is_between(peak.location, peak.left_edge, peak.right_edge)
-    and is_between(peak.centre, peak.left_edge, peak.right_edge)
-    and peak.width.is_finite()
-    and peak.width >= 0.0
-}
-
-// Whether a top was found, is under the threshold, is too narrow, or is too near a found peak that
-// outranks it.
-spec fn is_accounted_for_on_axis(
-  first: Int,
-  last: Int,
-  found: [AxisPeak],
-  scores: [F64],
-  coordinates: [F64],
-  options: AxisOptions,
-) -> Bool {
-  require 0 <= first <= last < scores.size, coordinates.size == scores.size
-
-  at = (first + last) / 2
-  location = blend(coordinates[first], coordinates[last], 0.5)
-  rise = slow_prominence(scores, first, options.ends)
-  left = coordinate_of(coordinates, F64(at) - slow_reach_left(scores, at, rise, at))
-  right = coordinate_of(coordinates, F64(at) + slow_reach_right(scores, at, rise, at))
-  rise < options.min_prominence
-    or (options.min_width > 0.0 and max(left, right) - min(left, right) < options.min_width)
-    or (any peak in found { peak.first == first and peak.last == last })
-    or any peak in found {
-      gap(peak.location, location) < options.min_distance
-        and (peak.prominence > rise or (peak.prominence == rise and peak.position < at))
-    }
-}
-
-spec fn restated(peak: Peak, coordinates: [F64]) -> AxisPeak {
-  opaque
-
-  require peak.first <= peak.last < coordinates.size
-
-  left_edge = coordinate_of(coordinates, peak.left_edge)
-  right_edge = coordinate_of(coordinates, peak.right_edge)
-  AxisPeak {
-    position: peak.position,
-    first: peak.first,
-    last: peak.last,
-    prominence: peak.prominence,
-    location: blend(coordinates[peak.first], coordinates[peak.last], 0.5),
-    width: max(left_edge, right_edge) - min(left_edge, right_edge),
-    left_edge,
-    right_edge,
-    centre: blend(left_edge, right_edge, 0.5),
-  }
-}

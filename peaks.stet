@@ -2,7 +2,7 @@
 
 pub module
 
-part on_axis, stages, proofs/peaks, proofs/on_axis
+part on_axis, stages, specs, proofs/peaks, proofs/on_axis
 
 import ./rules {
   are_finite, are_in_order, blend, coordinate_of, differences_fit, gap, is_between, is_positive,
@@ -177,102 +177,4 @@ pub fn ranked(peaks: [Peak]) -> List<Peak> {
   )
 
   peaks.sorted_by(peak => (-peak.prominence, peak.position))
-}
-
-// Whether these are all the tops and nothing else, from left to right, with their prominences.
-spec fn are_the_tops(all: [Candidate], scores: [F64], ends: Ends) -> Bool {
-  (every each in all {
-    is_top(scores, each.top.first, each.top.last, ends)
-      and each.prominence == slow_prominence(scores, each.top.first, ends)
-      and is_positive(each.prominence)
-  })
-    and (every last in 0..scores.size {
-      every first in 0..=last {
-        if is_top(scores, first, last, ends) {
-          any each in all { each.top.first == first and each.top.last == last }
-        }
-      }
-    })
-    and every j in 0..all.size {
-      every i in 0..j { all[i].top.last < all[j].top.first }
-    }
-}
-
-spec fn is_true_peak(peak: Peak, scores: [F64], ends: Ends) -> Bool {
-  require scores.size <= 1 << 56
-
-  at = peak.position
-  if not is_top(scores, peak.first, peak.last, ends) or at != (peak.first + peak.last) / 2 {
-    return false
-  }
-
-  left = slow_reach_left(scores, at, peak.prominence, at)
-  right = slow_reach_right(scores, at, peak.prominence, at)
-  peak.prominence == slow_prominence(scores, peak.first, ends)
-    and is_positive(peak.prominence)
-    and identical(peak.left_edge, F64(at) - left)
-    and identical(peak.right_edge, F64(at) + right)
-    and identical(peak.width, left + right)
-}
-
-// Whether a peak's edges and width are numbers that cover its top and stay within the sequence.
-spec fn is_in_range(peak: Peak, size: Size) -> Bool {
-  peak.width.is_finite()
-    and peak.left_edge.is_finite()
-    and peak.right_edge.is_finite()
-    and 0.0 <= peak.left_edge <= F64(peak.first)
-    and F64(peak.last) <= peak.right_edge <= F64(size - 1)
-    and F64(peak.last - peak.first) <= peak.width <= F64(size - 1)
-}
-
-// Whether a peak is no more prominent than the deepest drop between it and any earlier score that's
-// just as high. This doesn't mention the slow walk, so that it can't share a mistake in it.
-spec fn is_limited_by_twins(peak: Peak, scores: [F64]) -> Bool {
-  peak.first < scores.size and every twin in 0..peak.first {
-    if scores[twin] == scores[peak.first] {
-      any dip in twin + 1..peak.first { peak.prominence <= scores[peak.first] - scores[dip] }
-    }
-  }
-}
-
-// Whether a top was found, is under the threshold, is too narrow, or is too near a found peak that
-// outranks it.
-spec fn is_accounted_for(
-  first: Int,
-  last: Int,
-  found: [Peak],
-  scores: [F64],
-  options: Options,
-) -> Bool {
-  require 0 <= first <= last < scores.size
-
-  at = (first + last) / 2
-  rise = slow_prominence(scores, first, options.ends)
-  breadth = slow_reach_left(scores, at, rise, at) + slow_reach_right(scores, at, rise, at)
-  rise < options.min_prominence
-    or (options.min_width > 0.0 and breadth < options.min_width)
-    or (any peak in found { peak.first == first and peak.last == last })
-    or any peak in found {
-      -options.min_distance < peak.position - at < options.min_distance
-        and (peak.prominence > rise or (peak.prominence == rise and peak.position < at))
-    }
-}
-
-// A peak's measurements depend on the scores alone, and not on which other peaks were kept.
-spec fn measured(scores: [F64], candidate: Candidate) -> Peak {
-  require candidate.top.middle() < scores.size <= 1 << 56
-
-  Candidate { top, prominence: rise, .. } = candidate
-  position = top.middle()
-  left = slow_reach_left(scores, position, rise, position)
-  right = slow_reach_right(scores, position, rise, position)
-  Peak {
-    position,
-    first: top.first,
-    last: top.last,
-    prominence: rise,
-    width: left + right,
-    left_edge: F64(position) - left,
-    right_edge: F64(position) + right,
-  }
 }

@@ -139,7 +139,7 @@ pub fn find_in_scores_on_axis(
   proof tops_have_widths(all, scores, coordinates, options.ends)
   wide = wide_on_axis(scores, coordinates, all, options.min_width)
   chosen = selection.select(wide, options.min_prominence, options.min_distance)
-  found = with_measurements(scores, coordinates, chosen)
+  found = measure_on_axis(scores, coordinates, chosen)
   prove every k, peak in found {
     is_true_axis_peak(peak, scores, coordinates, options.ends)
       and is_within_axis(peak, coordinates)

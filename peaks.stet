@@ -143,15 +143,16 @@ pub fn find_in_scores(scores: [F64], options: Options = Options {}) -> List<Peak
   if options.min_prominence.is_nan() or options.min_width.is_nan() { fail :threshold_is_nan }
   check_scores(scores)
 
-  all = candidates_by_position(scores, options.ends)
-  prove every each in all { is_in_range(measured(scores, each), scores.size) } by {
-    true_peaks_are_in_range(measured(scores, each), scores, options.ends)
+  all = candidates_in_items(scores, options.ends)
+  prove every each in all { is_in_range(slow_peak_in_items(scores, each), scores.size) } by {
+    true_peaks_are_in_range(slow_peak_in_items(scores, each), scores, options.ends)
   }
 
   // Narrow peaks go before spacing, so that a spike can't crowd out a peak and then vanish itself.
   wide = wide_in_items(scores, all, options.min_width)
   proof gaps_count_items(wide, scores.size, options)
-  found = with_widths(scores, selection.select(wide, options.min_prominence, options.spacing()))
+  found =
+    measure_in_items(scores, selection.select(wide, options.min_prominence, options.spacing()))
 
   prove every peak in found { is_limited_by_twins(peak, scores) } by {
     true_peaks_are_limited_by_twins(peak, scores, options.ends)

@@ -143,7 +143,7 @@ spec fn are_the_tops(all: [Candidate], scores: [F64], ends: Ends) -> Bool {
 }
 
 // A peak's measurements depend on the scores alone, and not on which other peaks were kept.
-spec fn measured(scores: [F64], candidate: Candidate) -> Peak {
+spec fn slow_peak_in_items(scores: [F64], candidate: Candidate) -> Peak {
   require candidate.top.middle() < scores.size <= 1 << 56
 
   Candidate { top, prominence: rise, .. } = candidate
@@ -161,7 +161,7 @@ spec fn measured(scores: [F64], candidate: Candidate) -> Peak {
   }
 }
 
-spec fn restated(peak: Peak, coordinates: [F64]) -> AxisPeak {
+spec fn slow_peak_on_axis(peak: Peak, coordinates: [F64]) -> AxisPeak {
   opaque
 
   require peak.first <= peak.last < coordinates.size

@@ -34,7 +34,7 @@ fn check_scores(scores: [F64]) fails Problem {
   }
 }
 
-fn candidates_by_position(scores: [F64], ends: Ends) -> List<Candidate> {
+fn candidates_in_items(scores: [F64], ends: Ends) -> List<Candidate> {
   proved require are_finite(scores) and differences_fit(scores)
   claim are_the_tops(result, scores, ends) and selection.are_lined_up(result)
   claim every each in result { identical(each.location, F64(each.top.middle())) }
@@ -95,23 +95,23 @@ fn wide_in_items(scores: [F64], take all: List<Candidate>, min_width: F64) -> Li
   proved require are_finite(scores) and every each in all {
     each.top.first <= each.top.last < scores.size
       and is_positive(each.prominence)
-      and is_in_range(measured(scores, each), scores.size)
+      and is_in_range(slow_peak_in_items(scores, each), scores.size)
   }
 
   proved require selection.is_left_to_right(all) and selection.are_lined_up(all)
   claim if min_width <= 0.0 { identical(result, old all) }
   claim selection.is_left_to_right(result) and selection.are_lined_up(result)
   claim every each in result {
-    selection.has(old all, each) and measured(scores, each).width >= min_width
+    selection.has(old all, each) and slow_peak_in_items(scores, each).width >= min_width
   }
 
   claim every each in old all {
-    if measured(scores, each).width >= min_width { selection.has(result, each) }
+    if slow_peak_in_items(scores, each).width >= min_width { selection.has(result, each) }
   }
 
   // No width is negative, so there's no need to measure them.
   if min_width <= 0.0 { return all }
-  selection.marked(all, with_widths(scores, all).map(peak => peak.width >= min_width))
+  selection.marked(all, measure_in_items(scores, all).map(peak => peak.width >= min_width))
 }
 
 fn wide_on_axis(
@@ -124,8 +124,8 @@ fn wide_on_axis(
   proved require every each in all {
     each.top.first <= each.top.last < scores.size
       and is_positive(each.prominence)
-      and is_in_range(measured(scores, each), scores.size)
-      and restated(measured(scores, each), coordinates).width >= 0.0
+      and is_in_range(slow_peak_in_items(scores, each), scores.size)
+      and slow_peak_on_axis(slow_peak_in_items(scores, each), coordinates).width >= 0.0
   }
 
   proved require selection.is_left_to_right(all) and selection.are_lined_up(all)
@@ -133,17 +133,17 @@ fn wide_on_axis(
   claim selection.is_left_to_right(result) and selection.are_lined_up(result)
   claim every each in result {
     selection.has(old all, each)
-      and restated(measured(scores, each), coordinates).width >= min_width
+      and slow_peak_on_axis(slow_peak_in_items(scores, each), coordinates).width >= min_width
   }
 
   claim every each in old all {
-    if restated(measured(scores, each), coordinates).width >= min_width {
+    if slow_peak_on_axis(slow_peak_in_items(scores, each), coordinates).width >= min_width {
       selection.has(result, each)
     }
   }
 
   if min_width <= 0.0 { return all }
-  is_wide = with_measurements(scores, coordinates, all).map(peak => peak.width >= min_width)
+  is_wide = measure_on_axis(scores, coordinates, all).map(peak => peak.width >= min_width)
   selection.marked(all, is_wide)
 }
 
@@ -152,14 +152,14 @@ fn Options.spacing(self) -> F64 {
   if @min_distance <= 1 { 0.0 } else { F64(@min_distance) }
 }
 
-fn with_widths(scores: [F64], chosen: [Candidate]) -> List<Peak> {
+fn measure_in_items(scores: [F64], chosen: [Candidate]) -> List<Peak> {
   proved require are_finite(scores) and selection.is_left_to_right(chosen)
   proved require every each in chosen {
     each.top.middle() < scores.size and is_positive(each.prominence)
   }
 
   claim result.size == chosen.size
-  claim every k, each in chosen { identical(result[k], measured(scores, each)) }
+  claim every k, each in chosen { identical(result[k], slow_peak_in_items(scores, each)) }
 
   positions = chosen.map(candidate => candidate.top.middle())
   reaches = width.measure(scores, positions, chosen.map(candidate => candidate.prominence))
@@ -174,26 +174,26 @@ fn with_widths(scores: [F64], chosen: [Candidate]) -> List<Peak> {
   })
 }
 
-fn with_measurements(scores: [F64], coordinates: [F64], chosen: [Candidate]) -> List<AxisPeak> {
+fn measure_on_axis(scores: [F64], coordinates: [F64], chosen: [Candidate]) -> List<AxisPeak> {
   proved require are_finite(scores) and coordinates.size == scores.size
   proved require selection.is_left_to_right(chosen) and every each in chosen {
     each.top.first <= each.top.last < scores.size
       and is_positive(each.prominence)
-      and is_in_range(measured(scores, each), scores.size)
+      and is_in_range(slow_peak_in_items(scores, each), scores.size)
   }
 
   claim result.size == chosen.size
   claim every k, each in chosen {
-    identical(result[k], restated(measured(scores, each), coordinates))
+    identical(result[k], slow_peak_on_axis(slow_peak_in_items(scores, each), coordinates))
   }
 
-  with_widths(scores, chosen).map(peak => placed(peak, coordinates))
+  measure_in_items(scores, chosen).map(peak => convert_to_axis(peak, coordinates))
 }
 
 // Restates a peak's measurements in the coordinates' units.
-fn placed(peak: Peak, coordinates: [F64]) -> AxisPeak {
+fn convert_to_axis(peak: Peak, coordinates: [F64]) -> AxisPeak {
   proved require peak.first <= peak.last < coordinates.size and is_in_range(peak, coordinates.size)
-  claim identical(result, restated(peak, coordinates))
+  claim identical(result, slow_peak_on_axis(peak, coordinates))
 
   Peak { position, first, last, .. } = peak
   left_edge = axis.coordinate_at(coordinates, peak.left_edge)

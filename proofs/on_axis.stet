@@ -22,7 +22,7 @@ pub proof fn coordinates_alone_change_no_peak(
 
   if can_be_searched(scores, coordinates, options) {
     on_axis = candidates_on_axis(scores, coordinates, options.ends)
-    by_position = candidates_by_position(scores, options.ends)
+    by_position = candidates_in_items(scores, options.ends)
     tops_have_widths(on_axis, scores, coordinates, options.ends)
     these_wide = wide_on_axis(scores, coordinates, on_axis, options.min_width)
     those_wide = wide_in_items(scores, by_position, plain.min_width)
@@ -91,9 +91,9 @@ pub proof fn raising_the_threshold_only_removes_peaks_on_axis(
       scores,
       coordinates,
       many,
-      with_measurements(scores, coordinates, many),
+      measure_on_axis(scores, coordinates, many),
       few,
-      with_measurements(scores, coordinates, few),
+      measure_on_axis(scores, coordinates, few),
       higher,
     )
   }
@@ -140,12 +140,12 @@ proof fn placing_commutes_with_filtering(
   require before.size == many.size, after.size == few.size
   require every k, each in many {
     each.top.first <= each.top.last < scores.size
-      and identical(before[k], restated(measured(scores, each), coordinates))
+      and identical(before[k], slow_peak_on_axis(slow_peak_in_items(scores, each), coordinates))
   }
 
   require every k, each in few {
     each.top.first <= each.top.last < scores.size
-      and identical(after[k], restated(measured(scores, each), coordinates))
+      and identical(after[k], slow_peak_on_axis(slow_peak_in_items(scores, each), coordinates))
   }
 
   claim identical(after, before.filter(peak => peak.prominence >= threshold))
@@ -168,11 +168,11 @@ proof fn tops_have_widths(all: [Candidate], scores: [F64], coordinates: [F64], e
   require coordinates.size == scores.size, scores.size <= 1 << 48, are_finite(scores)
   require are_in_order(coordinates), span_fits(coordinates), are_the_tops(all, scores, ends)
   claim every each in all {
-    is_in_range(measured(scores, each), scores.size)
-      and restated(measured(scores, each), coordinates).width >= 0.0
+    is_in_range(slow_peak_in_items(scores, each), scores.size)
+      and slow_peak_on_axis(slow_peak_in_items(scores, each), coordinates).width >= 0.0
   } by {
-    true_peaks_are_in_range(measured(scores, each), scores, ends)
-    restated_peaks_are_within_axis(measured(scores, each), coordinates)
+    true_peaks_are_in_range(slow_peak_in_items(scores, each), scores, ends)
+    peaks_in_range_are_within_axis(slow_peak_in_items(scores, each), coordinates)
   }
 }
 
@@ -186,14 +186,14 @@ proof fn tops_are_measured_truly(each: Candidate, scores: [F64], coordinates: [F
     blend(coordinates[each.top.first], coordinates[each.top.last], 0.5),
   )
 
-  spec in_items = measured(scores, each)
-  spec peak = restated(in_items, coordinates)
+  spec in_items = slow_peak_in_items(scores, each)
+  spec peak = slow_peak_on_axis(in_items, coordinates)
   claim is_in_range(in_items, scores.size) and stands_for(peak, each)
   claim is_true_axis_peak(peak, scores, coordinates, ends) and is_within_axis(peak, coordinates)
 
   true_peaks_are_in_range(in_items, scores, ends)
-  restated_peaks_are_true(in_items, scores, coordinates, ends)
-  restated_peaks_are_within_axis(in_items, coordinates)
+  true_peaks_stay_true_on_axis(in_items, scores, coordinates, ends)
+  peaks_in_range_are_within_axis(in_items, coordinates)
 }
 
 spec fn stands_for(peak: AxisPeak, candidate: Candidate) -> Bool {
@@ -213,17 +213,17 @@ proof fn peaks_stay_apart(found: [AxisPeak], chosen: [Candidate], min_distance: 
   }
 }
 
-proof fn restated_peaks_are_true(peak: Peak, scores: [F64], coordinates: [F64], ends: Ends) {
+proof fn true_peaks_stay_true_on_axis(peak: Peak, scores: [F64], coordinates: [F64], ends: Ends) {
   require coordinates.size == scores.size, scores.size <= 1 << 48, is_true_peak(peak, scores, ends)
-  claim is_true_axis_peak(restated(peak, coordinates), scores, coordinates, ends)
+  claim is_true_axis_peak(slow_peak_on_axis(peak, coordinates), scores, coordinates, ends)
 }
 
-proof fn restated_peaks_are_within_axis(peak: Peak, coordinates: [F64]) {
+proof fn peaks_in_range_are_within_axis(peak: Peak, coordinates: [F64]) {
   require peak.first <= peak.last < coordinates.size <= 1 << 48, is_in_range(peak, coordinates.size)
   require are_in_order(coordinates), span_fits(coordinates)
-  claim is_within_axis(restated(peak, coordinates), coordinates)
+  claim is_within_axis(slow_peak_on_axis(peak, coordinates), coordinates)
 
-  AxisPeak { left_edge, right_edge, .. } = restated(peak, coordinates)
+  AxisPeak { left_edge, right_edge, .. } = slow_peak_on_axis(peak, coordinates)
   end = coordinates.size - 1
   places_keep_order(coordinates, peak.left_edge, 0, peak.first)
   places_keep_order(coordinates, peak.right_edge, peak.last, end)

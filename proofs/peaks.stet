@@ -15,9 +15,9 @@ pub proof fn raising_the_threshold_only_removes_peaks(
   }
 
   if are_finite(scores) and differences_fit(scores) {
-    all = candidates_by_position(scores, options.ends)
-    prove every each in all { is_in_range(measured(scores, each), scores.size) } by {
-      true_peaks_are_in_range(measured(scores, each), scores, options.ends)
+    all = candidates_in_items(scores, options.ends)
+    prove every each in all { is_in_range(slow_peak_in_items(scores, each), scores.size) } by {
+      true_peaks_are_in_range(slow_peak_in_items(scores, each), scores, options.ends)
     }
 
     wide = wide_in_items(scores, all, options.min_width)
@@ -34,9 +34,9 @@ pub proof fn raising_the_threshold_only_removes_peaks(
     measuring_commutes_with_filtering(
       scores,
       many,
-      with_widths(scores, many),
+      measure_in_items(scores, many),
       few,
-      with_widths(scores, few),
+      measure_in_items(scores, few),
       higher,
     )
   }
@@ -66,11 +66,11 @@ proof fn measuring_commutes_with_filtering(
   require scores.size <= 1 << 56, identical(few, many.filter(each => each.prominence >= threshold))
   require before.size == many.size, after.size == few.size
   require every k, each in many {
-    each.top.middle() < scores.size and identical(before[k], measured(scores, each))
+    each.top.middle() < scores.size and identical(before[k], slow_peak_in_items(scores, each))
   }
 
   require every k, each in few {
-    each.top.middle() < scores.size and identical(after[k], measured(scores, each))
+    each.top.middle() < scores.size and identical(after[k], slow_peak_in_items(scores, each))
   }
 
   claim identical(after, before.filter(peak => peak.prominence >= threshold))

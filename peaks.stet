@@ -148,8 +148,7 @@ pub fn find_in_scores(scores: [F64], options: Options = Options {}) -> List<Peak
     true_peaks_are_in_range(slow_peak_in_items(scores, each), scores, options.ends)
   }
 
-  // Narrow peaks go before spacing, so that a spike can't crowd out a peak and then vanish itself.
-  wide = wide_in_items(scores, all, options.min_width)
+  wide = wide_enough(scores, all, options.min_width, :items)
   proof gaps_count_items(wide, scores.size, options)
   found =
     measure_in_items(scores, selection.select(wide, options.min_prominence, options.spacing()))

@@ -142,6 +142,28 @@ spec fn are_the_tops(all: [Candidate], scores: [F64], ends: Ends) -> Bool {
     }
 }
 
+// Whether each candidate has edges and a width that lie within the sequence.
+spec fn are_measurable(all: [Candidate], scores: [F64]) -> Bool {
+  require scores.size <= 1 << 56
+
+  every each in all {
+    each.top.first <= each.top.last < scores.size
+      and is_positive(each.prominence)
+      and is_in_range(slow_peak_in_items(scores, each), scores.size)
+  }
+}
+
+spec fn slow_width(scores: [F64], candidate: Candidate, units: Units) -> F64 {
+  require candidate.top.first <= candidate.top.last < scores.size <= 1 << 56
+  require if units is :axis(coordinates) { coordinates.size == scores.size }
+
+  peak = slow_peak_in_items(scores, candidate)
+  match units {
+    :items => peak.width
+    :axis(coordinates) => slow_peak_on_axis(peak, coordinates).width
+  }
+}
+
 // A peak's measurements depend on the scores alone, and not on which other peaks were kept.
 spec fn slow_peak_in_items(scores: [F64], candidate: Candidate) -> Peak {
   require candidate.top.middle() < scores.size <= 1 << 56

@@ -91,59 +91,40 @@ fn candidates(scores: [F64], ends: Ends, locate: pure fn(Top) -> F64) -> List<Ca
   })
 }
 
-fn wide_in_items(scores: [F64], take all: List<Candidate>, min_width: F64) -> List<Candidate> {
-  proved require are_finite(scores) and every each in all {
-    each.top.first <= each.top.last < scores.size
-      and is_positive(each.prominence)
-      and is_in_range(slow_peak_in_items(scores, each), scores.size)
-  }
+// What a width is measured in.
+type Units = items | axis([F64])
 
+// Leaves out the narrow candidates. This comes before spacing, so that a spike can't crowd out a
+// peak and then vanish itself.
+fn wide_enough(
+  scores: [F64],
+  take all: List<Candidate>,
+  min_width: F64,
+  units: Units,
+) -> List<Candidate> {
+  proved require are_finite(scores) and are_measurable(all, scores)
+  proved require if units is :axis(coordinates) { coordinates.size == scores.size }
+  proved require every each in all { slow_width(scores, each, units) >= 0.0 }
   proved require selection.is_left_to_right(all) and selection.are_lined_up(all)
   claim if min_width <= 0.0 { identical(result, old all) }
   claim selection.is_left_to_right(result) and selection.are_lined_up(result)
   claim every each in result {
-    selection.has(old all, each) and slow_peak_in_items(scores, each).width >= min_width
+    selection.has(old all, each) and slow_width(scores, each, units) >= min_width
   }
 
   claim every each in old all {
-    if slow_peak_in_items(scores, each).width >= min_width { selection.has(result, each) }
+    if slow_width(scores, each, units) >= min_width { selection.has(result, each) }
   }
 
   // No width is negative, so there's no need to measure them.
   if min_width <= 0.0 { return all }
-  selection.marked(all, measure_in_items(scores, all).map(peak => peak.width >= min_width))
-}
 
-fn wide_on_axis(
-  scores: [F64],
-  coordinates: [F64],
-  take all: List<Candidate>,
-  min_width: F64,
-) -> List<Candidate> {
-  proved require are_finite(scores) and coordinates.size == scores.size
-  proved require every each in all {
-    each.top.first <= each.top.last < scores.size
-      and is_positive(each.prominence)
-      and is_in_range(slow_peak_in_items(scores, each), scores.size)
-      and slow_peak_on_axis(slow_peak_in_items(scores, each), coordinates).width >= 0.0
+  is_wide = match units {
+    :items => measure_in_items(scores, all).map(peak => peak.width >= min_width)
+    :axis(coordinates) =>
+      measure_on_axis(scores, coordinates, all).map(peak => peak.width >= min_width)
   }
 
-  proved require selection.is_left_to_right(all) and selection.are_lined_up(all)
-  claim if min_width <= 0.0 { identical(result, old all) }
-  claim selection.is_left_to_right(result) and selection.are_lined_up(result)
-  claim every each in result {
-    selection.has(old all, each)
-      and slow_peak_on_axis(slow_peak_in_items(scores, each), coordinates).width >= min_width
-  }
-
-  claim every each in old all {
-    if slow_peak_on_axis(slow_peak_in_items(scores, each), coordinates).width >= min_width {
-      selection.has(result, each)
-    }
-  }
-
-  if min_width <= 0.0 { return all }
-  is_wide = measure_on_axis(scores, coordinates, all).map(peak => peak.width >= min_width)
   selection.marked(all, is_wide)
 }
 
@@ -176,12 +157,7 @@ fn measure_in_items(scores: [F64], chosen: [Candidate]) -> List<Peak> {
 
 fn measure_on_axis(scores: [F64], coordinates: [F64], chosen: [Candidate]) -> List<AxisPeak> {
   proved require are_finite(scores) and coordinates.size == scores.size
-  proved require selection.is_left_to_right(chosen) and every each in chosen {
-    each.top.first <= each.top.last < scores.size
-      and is_positive(each.prominence)
-      and is_in_range(slow_peak_in_items(scores, each), scores.size)
-  }
-
+  proved require selection.is_left_to_right(chosen) and are_measurable(chosen, scores)
   claim result.size == chosen.size
   claim every k, each in chosen {
     identical(result[k], slow_peak_on_axis(slow_peak_in_items(scores, each), coordinates))

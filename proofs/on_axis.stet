@@ -24,8 +24,8 @@ pub proof fn coordinates_alone_change_no_peak(
     on_axis = candidates_on_axis(scores, coordinates, options.ends)
     by_position = candidates_in_items(scores, options.ends)
     tops_have_widths(on_axis, scores, coordinates, options.ends)
-    these_wide = wide_on_axis(scores, coordinates, on_axis, options.min_width)
-    those_wide = wide_in_items(scores, by_position, plain.min_width)
+    these_wide = wide_enough(scores, on_axis, options.min_width, :axis(coordinates))
+    those_wide = wide_enough(scores, by_position, plain.min_width, :items)
     these = selection.select(these_wide, options.min_prominence, options.min_distance)
     those = selection.select(those_wide, options.min_prominence, plain.spacing())
     tops_are_unique(on_axis, by_position, scores, options.ends)
@@ -81,7 +81,7 @@ pub proof fn raising_the_threshold_only_removes_peaks_on_axis(
   if can_be_searched(scores, coordinates, options) {
     all = candidates_on_axis(scores, coordinates, options.ends)
     tops_have_widths(all, scores, coordinates, options.ends)
-    wide = wide_on_axis(scores, coordinates, all, options.min_width)
+    wide = wide_enough(scores, all, options.min_width, :axis(coordinates))
     many = selection.select(wide, options.min_prominence, options.min_distance)
     few = selection.select(wide, higher, options.min_distance)
     selection.higher_threshold_filters(

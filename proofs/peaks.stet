@@ -20,7 +20,7 @@ pub proof fn raising_the_threshold_only_removes_peaks(
       true_peaks_are_in_range(slow_peak_in_items(scores, each), scores, options.ends)
     }
 
-    wide = wide_in_items(scores, all, options.min_width)
+    wide = wide_enough(scores, all, options.min_width, :items)
     many = selection.select(wide, options.min_prominence, options.spacing())
     few = selection.select(wide, higher, options.spacing())
     selection.higher_threshold_filters(

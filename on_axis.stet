@@ -136,7 +136,7 @@ pub fn find_in_scores_on_axis(
   axis.check(coordinates)
 
   all = candidates_on_axis(scores, coordinates, options.ends)
-  proof tops_have_widths(all, scores, coordinates, options.ends)
+  proof tops_have_widths_on_axis(all, scores, coordinates, options.ends)
   wide = wide_enough(scores, all, options.min_width, :axis(coordinates))
   chosen = selection.select(wide, options.min_prominence, options.min_distance)
   found = measure_on_axis(scores, coordinates, chosen)

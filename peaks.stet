@@ -144,10 +144,7 @@ pub fn find_in_scores(scores: [F64], options: Options = Options {}) -> List<Peak
   check_scores(scores)
 
   all = candidates_in_items(scores, options.ends)
-  prove every each in all { is_in_range(slow_peak_in_items(scores, each), scores.size) } by {
-    true_peaks_are_in_range(slow_peak_in_items(scores, each), scores, options.ends)
-  }
-
+  proof tops_have_widths_in_items(all, scores, options.ends)
   wide = wide_enough(scores, all, options.min_width, :items)
   proof gaps_count_items(wide, scores.size, options)
   found =
@@ -157,7 +154,8 @@ pub fn find_in_scores(scores: [F64], options: Options = Options {}) -> List<Peak
     true_peaks_are_limited_by_twins(peak, scores, options.ends)
   }
 
-  // Every wide top is a candidate. Without this step, the proof needs a much longer search.
+  // Each wide candidate was found, is under the threshold or was crowded out. Without this step,
+  // the proof needs a much longer search.
   prove every each in wide {
     is_accounted_for(each.top.first, each.top.last, found, scores, options)
   }

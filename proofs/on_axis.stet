@@ -23,7 +23,7 @@ pub proof fn coordinates_alone_change_no_peak(
   if can_be_searched(scores, coordinates, options) {
     on_axis = candidates_on_axis(scores, coordinates, options.ends)
     by_position = candidates_in_items(scores, options.ends)
-    tops_have_widths(on_axis, scores, coordinates, options.ends)
+    tops_have_widths_on_axis(on_axis, scores, coordinates, options.ends)
     these_wide = wide_enough(scores, on_axis, options.min_width, :axis(coordinates))
     those_wide = wide_enough(scores, by_position, plain.min_width, :items)
     these = selection.select(these_wide, options.min_prominence, options.min_distance)
@@ -80,7 +80,7 @@ pub proof fn raising_the_threshold_only_removes_peaks_on_axis(
 
   if can_be_searched(scores, coordinates, options) {
     all = candidates_on_axis(scores, coordinates, options.ends)
-    tops_have_widths(all, scores, coordinates, options.ends)
+    tops_have_widths_on_axis(all, scores, coordinates, options.ends)
     wide = wide_enough(scores, all, options.min_width, :axis(coordinates))
     many = selection.select(wide, options.min_prominence, options.min_distance)
     few = selection.select(wide, higher, options.min_distance)
@@ -164,14 +164,14 @@ proof fn placing_commutes_with_filtering(
   }
 }
 
-proof fn tops_have_widths(all: [Candidate], scores: [F64], coordinates: [F64], ends: Ends) {
+proof fn tops_have_widths_on_axis(all: [Candidate], scores: [F64], coordinates: [F64], ends: Ends) {
   require coordinates.size == scores.size, scores.size <= 1 << 48, are_finite(scores)
   require are_in_order(coordinates), span_fits(coordinates), are_the_tops(all, scores, ends)
   claim every each in all {
     is_in_range(slow_peak_in_items(scores, each), scores.size)
       and slow_peak_on_axis(slow_peak_in_items(scores, each), coordinates).width >= 0.0
   } by {
-    true_peaks_are_in_range(slow_peak_in_items(scores, each), scores, ends)
+    tops_have_widths_in_items(all, scores, ends)
     peaks_in_range_are_within_axis(slow_peak_in_items(scores, each), coordinates)
   }
 }

@@ -16,10 +16,7 @@ pub proof fn raising_the_threshold_only_removes_peaks(
 
   if are_finite(scores) and differences_fit(scores) {
     all = candidates_in_items(scores, options.ends)
-    prove every each in all { is_in_range(slow_peak_in_items(scores, each), scores.size) } by {
-      true_peaks_are_in_range(slow_peak_in_items(scores, each), scores, options.ends)
-    }
-
+    tops_have_widths_in_items(all, scores, options.ends)
     wide = wide_enough(scores, all, options.min_width, :items)
     many = selection.select(wide, options.min_prominence, options.spacing())
     few = selection.select(wide, higher, options.spacing())
@@ -123,6 +120,13 @@ proof fn difference_fits(a: F64, b: F64, lowest: F64, highest: F64) {
   claim (a - b).is_finite()
 
   prove 0.0 <= a - b <= highest - b <= highest - lowest
+}
+
+proof fn tops_have_widths_in_items(all: [Candidate], scores: [F64], ends: Ends) {
+  require scores.size <= 1 << 48, are_finite(scores), are_the_tops(all, scores, ends)
+  claim every each in all { is_in_range(slow_peak_in_items(scores, each), scores.size) } by {
+    true_peaks_are_in_range(slow_peak_in_items(scores, each), scores, ends)
+  }
 }
 
 proof fn true_peaks_are_in_range(peak: Peak, scores: [F64], ends: Ends) {

@@ -161,11 +161,7 @@ pub fn ranked_on_axis(peaks: [AxisPeak]) -> List<AxisPeak> {
   claim never panics
   claim terminates
   claim is_permutation(result, peaks)
-  claim result.sorted(
-    (a, b) => a.prominence > b.prominence
-      or (a.prominence == b.prominence and a.position < b.position)
-      or (b.prominence.is_nan() and not a.prominence.is_nan())
-  )
+  claim result.sorted((a, b) => is_ranked_before(a.standing(), b.standing()))
 
   peaks.sorted_by(peak => (-peak.prominence, peak.position))
 }

@@ -5,8 +5,9 @@ pub module
 part on_axis, stages, specs, proofs/peaks, proofs/on_axis
 
 import ./rules {
-  are_finite, are_in_order, blend, coordinate_of, differences_fit, gap, is_between, is_positive,
-  is_top, slow_prominence, slow_reach_left, slow_reach_right, span_fits,
+  Standing, are_finite, are_in_order, blend, coordinate_of, differences_fit, gap, is_between,
+  is_positive, is_ranked_before, is_top, outranks, slow_prominence, slow_reach_left,
+  slow_reach_right, span_fits,
 }
 import ./axis
 import ./prominence
@@ -168,11 +169,7 @@ pub fn ranked(peaks: [Peak]) -> List<Peak> {
   claim never panics
   claim terminates
   claim is_permutation(result, peaks)
-  claim result.sorted(
-    (a, b) => a.prominence > b.prominence
-      or (a.prominence == b.prominence and a.position < b.position)
-      or (b.prominence.is_nan() and not a.prominence.is_nan())
-  )
+  claim result.sorted((a, b) => is_ranked_before(a.standing(), b.standing()))
 
   peaks.sorted_by(peak => (-peak.prominence, peak.position))
 }

@@ -104,6 +104,19 @@ pub spec fn slow_reach_right(scores: [F64], peak: Int, prominence: F64, at: Int)
 
 pub spec fn is_positive(prominence: F64) -> Bool { prominence.is_finite() and prominence > 0.0 }
 
+// What decides which of two peaks is the better.
+pub spec data Standing { prominence: F64, position: Int }
+
+// The more prominent peak is the better, and a tie goes to the earlier one.
+pub spec fn outranks(a: Standing, b: Standing) -> Bool {
+  a.prominence > b.prominence or (a.prominence == b.prominence and a.position < b.position)
+}
+
+// A caller can ask to rank a made-up peak whose prominence is NaN, which goes last.
+pub spec fn is_ranked_before(a: Standing, b: Standing) -> Bool {
+  outranks(a, b) or (b.prominence.is_nan() and not a.prominence.is_nan())
+}
+
 // The distance between two locations is the larger minus the smaller.
 pub spec fn gap(a: F64, b: F64) -> F64 {
   if a < b { b - a } else { a - b }

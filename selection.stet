@@ -2,7 +2,7 @@
 
 part proofs/selection
 
-import ./rules { gap }
+import ./rules { Standing, gap, outranks }
 import ./axis
 import ./tops { Top }
 
@@ -84,7 +84,9 @@ fn ranking(candidates: [Candidate]) -> List<Int> {
   claim every k in result { 0 <= k < candidates.size }
   claim every k in 0..candidates.size { result.has(k) }
   claim every j in 0..result.size {
-    every i in 0..j { outranks(candidates[result[i]], candidates[result[j]]) }
+    every i in 0..j {
+      outranks(candidates[result[i]].standing(), candidates[result[j]].standing())
+    }
   }
 
   // The sort is stable, so ties go to the earlier peak.
@@ -203,11 +205,11 @@ spec fn is_crowded_out(loser: Candidate, kept: [Candidate], min_distance: F64) -
 }
 
 spec fn crowds(winner: Candidate, loser: Candidate, min_distance: F64) -> Bool {
-  outranks(winner, loser) and is_near(winner, loser, min_distance)
+  outranks(winner.standing(), loser.standing()) and is_near(winner, loser, min_distance)
 }
 
-spec fn outranks(a: Candidate, b: Candidate) -> Bool {
-  a.prominence > b.prominence or (a.prominence == b.prominence and a.top.middle() < b.top.middle())
+spec fn Candidate.standing(self) -> Standing {
+  Standing { prominence: @prominence, position: @top.middle() }
 }
 
 pub spec fn is_near(a: Candidate, b: Candidate, min_distance: F64) -> Bool {

@@ -91,7 +91,7 @@ spec fn is_accounted_for(
     or (any peak in found { peak.first == first and peak.last == last })
     or any peak in found {
       -options.min_distance < peak.position - at < options.min_distance
-        and (peak.prominence > rise or (peak.prominence == rise and peak.position < at))
+        and outranks(peak.standing(), Standing { prominence: rise, position: at })
     }
 }
 
@@ -117,8 +117,16 @@ spec fn is_accounted_for_on_axis(
     or (any peak in found { peak.first == first and peak.last == last })
     or any peak in found {
       gap(peak.location, location) < options.min_distance
-        and (peak.prominence > rise or (peak.prominence == rise and peak.position < at))
+        and outranks(peak.standing(), Standing { prominence: rise, position: at })
     }
+}
+
+spec fn Peak.standing(self) -> Standing {
+  Standing { prominence: @prominence, position: @position }
+}
+
+spec fn AxisPeak.standing(self) -> Standing {
+  Standing { prominence: @prominence, position: @position }
 }
 
 // The rest are for the claims of the stages.

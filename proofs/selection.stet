@@ -52,11 +52,11 @@ proof fn same_fate(
 }
 
 spec fn rank(candidate: Candidate, all: [Candidate]) -> Int {
-  all.count(each => outranks(each, candidate))
+  all.count(each => outranks(each.standing(), candidate.standing()))
 }
 
 proof fn rank_is_better(winner: Candidate, loser: Candidate, all: [Candidate]) {
-  require outranks(winner, loser)
+  require outranks(winner.standing(), loser.standing())
   claim rank(winner, all) + Int(has(all, winner)) <= rank(loser, all)
 
   if all.size > 0 { rank_is_better(winner, loser, all[..all.size - 1]) }

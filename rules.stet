@@ -117,10 +117,8 @@ pub spec fn is_ranked_before(a: Standing, b: Standing) -> Bool {
   outranks(a, b) or (b.prominence.is_nan() and not a.prominence.is_nan())
 }
 
-// The distance between two locations is the larger minus the smaller.
-pub spec fn gap(a: F64, b: F64) -> F64 {
-  if a < b { b - a } else { a - b }
-}
+// The distance between two locations, or two edges, is the larger minus the smaller.
+pub spec fn gap(a: F64, b: F64) -> F64 { max(a, b) - min(a, b) }
 
 // The two limits are included, and may come in either order.
 pub spec fn is_between(inner: F64, a: F64, b: F64) -> Bool { a <= inner <= b or b <= inner <= a }

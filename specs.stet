@@ -36,7 +36,7 @@ spec fn is_true_axis_peak(peak: AxisPeak, scores: [F64], coordinates: [F64], end
     and identical(peak.location, blend(coordinates[peak.first], coordinates[peak.last], 0.5))
     and identical(peak.left_edge, left)
     and identical(peak.right_edge, right)
-    and identical(peak.width, max(left, right) - min(left, right))
+    and identical(peak.width, gap(left, right))
     and identical(peak.centre, blend(left, right, 0.5))
 }
 
@@ -113,7 +113,7 @@ spec fn is_accounted_for_on_axis(
   left = coordinate_of(coordinates, F64(at) - slow_reach_left(scores, at, rise, at))
   right = coordinate_of(coordinates, F64(at) + slow_reach_right(scores, at, rise, at))
   rise < options.min_prominence
-    or (options.min_width > 0.0 and max(left, right) - min(left, right) < options.min_width)
+    or (options.min_width > 0.0 and gap(left, right) < options.min_width)
     or (any peak in found { peak.first == first and peak.last == last })
     or any peak in found {
       gap(peak.location, location) < options.min_distance
@@ -204,7 +204,7 @@ spec fn slow_peak_on_axis(peak: Peak, coordinates: [F64]) -> AxisPeak {
     last: peak.last,
     prominence: peak.prominence,
     location: blend(coordinates[peak.first], coordinates[peak.last], 0.5),
-    width: max(left_edge, right_edge) - min(left_edge, right_edge),
+    width: gap(left_edge, right_edge),
     left_edge,
     right_edge,
     centre: blend(left_edge, right_edge, 0.5),

@@ -254,8 +254,7 @@ proof fn blend_is_between(a: F64, b: F64, share: F64) {
 
 proof fn width_fits(left: F64, right: F64, start: F64, end: F64) {
   require is_between(left, start, end), is_between(right, start, end), gap(start, end).is_finite()
-  claim (max(left, right) - min(left, right)).is_finite()
-    and max(left, right) - min(left, right) >= 0.0
+  claim (gap(left, right)).is_finite() and gap(left, right) >= 0.0
 
   if start < end {
     difference_fits(max(left, right), min(left, right), start, end)

@@ -111,8 +111,10 @@ proof fn wholes_keep_order(a: Int, b: Int) {
 
 proof fn whole_gap(a: Int, b: Int, options: Options) {
   require 0 <= a <= 1 << 48, 0 <= b <= 1 << 48, a != b
-  claim (rules.gap(F64(a), F64(b)) < options.spacing())
+  claim (gap(F64(a), F64(b)) < options.spacing())
     == (-options.min_distance < a - b < options.min_distance)
+
+  prove gap(F64(a), F64(b)) == if a < b { F64(b) - F64(a) } else { F64(a) - F64(b) }
 }
 
 proof fn difference_fits(a: F64, b: F64, lowest: F64, highest: F64) {

@@ -160,4 +160,11 @@ proof fn crowd_is_unbroken(candidates: [Candidate], winner: Int, min_distance: F
 proof fn between_is_near(a: Candidate, inner: Candidate, b: Candidate, min_distance: F64) {
   require rules.is_between(inner.location, a.location, b.location), is_near(a, b, min_distance)
   claim is_near(inner, b, min_distance) and is_near(b, inner, min_distance)
+
+  (from, at, to) = (a.location, inner.location, b.location)
+  prove if from < to {
+    to - at <= to - from < min_distance
+  } else {
+    at - to <= from - to < min_distance
+  }
 }

@@ -87,15 +87,10 @@ pub proof fn raising_the_threshold_only_removes_peaks_on_axis(
     selection.higher_threshold_filters(
       wide, many, few, options.min_prominence, higher, options.min_distance,
     )
-    placing_commutes_with_filtering(
-      scores,
-      coordinates,
-      many,
-      measure_on_axis(scores, coordinates, many),
-      few,
-      measure_on_axis(scores, coordinates, few),
-      higher,
-    )
+
+    before = measure_on_axis(scores, coordinates, many)
+    after = measure_on_axis(scores, coordinates, few)
+    measuring_commutes_with_filtering(many, before, few, after, peak => peak.prominence, higher)
   }
 }
 
@@ -124,44 +119,6 @@ spec fn can_be_searched(scores: [F64], coordinates: [F64], options: AxisOptions)
     and differences_fit(scores)
     and are_in_order(coordinates)
     and span_fits(coordinates)
-}
-
-proof fn placing_commutes_with_filtering(
-  scores: [F64],
-  coordinates: [F64],
-  many: [Candidate],
-  before: [AxisPeak],
-  few: [Candidate],
-  after: [AxisPeak],
-  threshold: F64,
-) {
-  require scores.size <= 1 << 56, coordinates.size == scores.size
-  require identical(few, many.filter(each => each.prominence >= threshold))
-  require before.size == many.size, after.size == few.size
-  require every k, each in many {
-    each.top.first <= each.top.last < scores.size
-      and identical(before[k], slow_peak_on_axis(slow_peak_in_items(scores, each), coordinates))
-  }
-
-  require every k, each in few {
-    each.top.first <= each.top.last < scores.size
-      and identical(after[k], slow_peak_on_axis(slow_peak_in_items(scores, each), coordinates))
-  }
-
-  claim identical(after, before.filter(peak => peak.prominence >= threshold))
-
-  if many.last() is some(last) {
-    kept = few.size - Int(last.prominence >= threshold)
-    placing_commutes_with_filtering(
-      scores,
-      coordinates,
-      many[..many.size - 1],
-      before[..many.size - 1],
-      few[..kept],
-      after[..kept],
-      threshold,
-    )
-  }
 }
 
 proof fn tops_have_widths_on_axis(all: [Candidate], scores: [F64], coordinates: [F64], ends: Ends) {

@@ -28,14 +28,10 @@ pub proof fn raising_the_threshold_only_removes_peaks(
       higher,
       options.spacing(),
     )
-    measuring_commutes_with_filtering(
-      scores,
-      many,
-      measure_in_items(scores, many),
-      few,
-      measure_in_items(scores, few),
-      higher,
-    )
+
+    before = measure_in_items(scores, many)
+    after = measure_in_items(scores, few)
+    measuring_commutes_with_filtering(many, before, few, after, peak => peak.prominence, higher)
   }
 }
 
@@ -52,34 +48,36 @@ pub proof fn minimum_width_changes_no_measurement(scores: [F64], options: Option
   }
 }
 
-proof fn measuring_commutes_with_filtering(
-  scores: [F64],
+// This holds for either kind of peak, since measuring a candidate keeps its prominence, and gives
+// the same peak whichever list it's in.
+proof fn measuring_commutes_with_filtering<Measured: Exact>(
   many: [Candidate],
-  before: [Peak],
+  before: [Measured],
   few: [Candidate],
-  after: [Peak],
+  after: [Measured],
+  prominence_of: fn(Measured) -> F64,
   threshold: F64,
 ) {
-  require scores.size <= 1 << 56, identical(few, many.filter(each => each.prominence >= threshold))
+  require identical(few, many.filter(each => each.prominence >= threshold))
   require before.size == many.size, after.size == few.size
-  require every k, each in many {
-    each.top.middle() < scores.size and identical(before[k], slow_peak_in_items(scores, each))
+  require every k, each in many { identical(prominence_of(before[k]), each.prominence) }
+  require every j in 0..few.size {
+    every k in 0..many.size {
+      if identical(few[j], many[k]) { identical(after[j], before[k]) }
+    }
   }
 
-  require every k, each in few {
-    each.top.middle() < scores.size and identical(after[k], slow_peak_in_items(scores, each))
-  }
-
-  claim identical(after, before.filter(peak => peak.prominence >= threshold))
+  claim identical(after, before.filter(peak => prominence_of(peak) >= threshold))
 
   if many.last() is some(last) {
+    rest = many.size - 1
     kept = few.size - Int(last.prominence >= threshold)
     measuring_commutes_with_filtering(
-      scores,
-      many[..many.size - 1],
-      before[..many.size - 1],
+      many[..rest],
+      before[..rest],
       few[..kept],
       after[..kept],
+      prominence_of,
       threshold,
     )
   }

@@ -6,7 +6,7 @@ part on_axis, stages, specs, proofs/peaks, proofs/on_axis
 
 import ./rules {
   Standing, are_finite, are_in_order, blend, coordinate_of, differences_fit, gap, is_between,
-  is_positive, is_ranked_before, is_top, outranks, slow_prominence, slow_reach_left,
+  is_positive, is_ranked_before, is_top, max_list_size, outranks, slow_prominence, slow_reach_left,
   slow_reach_right, span_fits,
 }
 import ./axis

@@ -5,6 +5,10 @@ part proofs/rules, proofs/edges
 
 import ./tops { Ends }
 
+// The most items that any list in Stet can hold, so it's no limit of this package's. A list in a
+// proof can be longer, so specs and lemmas require it, to know that a position is exact as an F64.
+pub const max_list_size = 1 << 48
+
 pub spec fn are_finite(scores: [F64]) -> Bool {
   every score in scores { score.is_finite() }
 }
@@ -82,7 +86,7 @@ pub spec fn are_ascending(positions: [Size], size: Int) -> Bool {
 // How far it is from a peak to the place on its left where it has fallen by half its prominence, or
 // else to the end. The walk has got as far as `at`.
 pub spec fn slow_reach_left(scores: [F64], peak: Int, prominence: F64, at: Int) -> F64 {
-  require 0 <= at <= peak < scores.size <= 1 << 56
+  require 0 <= at <= peak < scores.size <= max_list_size
 
   if at == 0 { return F64(peak) }
   here = (scores[peak] - scores[at]) / prominence
@@ -92,7 +96,7 @@ pub spec fn slow_reach_left(scores: [F64], peak: Int, prominence: F64, at: Int) 
 }
 
 pub spec fn slow_reach_right(scores: [F64], peak: Int, prominence: F64, at: Int) -> F64 {
-  require 0 <= peak <= at < scores.size <= 1 << 56
+  require 0 <= peak <= at < scores.size <= max_list_size
   decreases scores.size - at
 
   if at == scores.size - 1 { return F64(at - peak) }

@@ -3,7 +3,7 @@
 part of peaks
 
 spec fn is_true_peak(peak: Peak, scores: [F64], ends: Ends) -> Bool {
-  require scores.size <= 1 << 56
+  require scores.size <= max_list_size
 
   at = peak.position
   if not is_top(scores, peak.first, peak.last, ends) or at != (peak.first + peak.last) / 2 {
@@ -22,7 +22,7 @@ spec fn is_true_peak(peak: Peak, scores: [F64], ends: Ends) -> Bool {
 spec fn is_true_axis_peak(peak: AxisPeak, scores: [F64], coordinates: [F64], ends: Ends) -> Bool {
   opaque
 
-  require coordinates.size == scores.size, scores.size <= 1 << 56
+  require coordinates.size == scores.size, scores.size <= max_list_size
 
   at = peak.position
   if not is_top(scores, peak.first, peak.last, ends) or at != (peak.first + peak.last) / 2 {
@@ -152,7 +152,7 @@ spec fn are_the_tops(all: [Candidate], scores: [F64], ends: Ends) -> Bool {
 
 // Whether each candidate has edges and a width that lie within the sequence.
 spec fn are_measurable(all: [Candidate], scores: [F64]) -> Bool {
-  require scores.size <= 1 << 56
+  require scores.size <= max_list_size
 
   every each in all {
     each.top.first <= each.top.last < scores.size
@@ -162,7 +162,7 @@ spec fn are_measurable(all: [Candidate], scores: [F64]) -> Bool {
 }
 
 spec fn slow_width(scores: [F64], candidate: Candidate, units: Units) -> F64 {
-  require candidate.top.first <= candidate.top.last < scores.size <= 1 << 56
+  require candidate.top.first <= candidate.top.last < scores.size <= max_list_size
   require if units is :axis(coordinates) { coordinates.size == scores.size }
 
   peak = slow_peak_in_items(scores, candidate)
@@ -174,7 +174,7 @@ spec fn slow_width(scores: [F64], candidate: Candidate, units: Units) -> F64 {
 
 // A peak's measurements depend on the scores alone, and not on which other peaks were kept.
 spec fn slow_peak_in_items(scores: [F64], candidate: Candidate) -> Peak {
-  require candidate.top.middle() < scores.size <= 1 << 56
+  require candidate.top.middle() < scores.size <= max_list_size
 
   Candidate { top, prominence: rise, .. } = candidate
   position = top.middle()

@@ -2,7 +2,9 @@
 
 part proofs/width
 
-import ./rules { are_ascending, are_finite, is_positive, slow_reach_left, slow_reach_right }
+import ./rules {
+  are_ascending, are_finite, is_positive, max_list_size, slow_reach_left, slow_reach_right,
+}
 import ./mirror
 
 // Distances from a peak's position, in items.

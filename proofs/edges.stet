@@ -11,7 +11,7 @@ pub proof fn reaches_are_in_range(
   prominence: F64,
   ends: Ends,
 ) {
-  require scores.size <= 1 << 48, are_finite(scores)
+  require scores.size <= max_list_size, are_finite(scores)
   require is_top(scores, first, last, ends), first <= peak <= last
   require prominence == slow_prominence(scores, first, ends), is_positive(prominence)
   claim F64(peak - first) <= slow_reach_left(scores, peak, prominence, peak) <= F64(peak)
@@ -39,7 +39,9 @@ spec fn dips_before_higher(walk: SlowWalk, height: F64, prominence: F64) -> Bool
 }
 
 proof fn left_reach_is_in_range(scores: [F64], first: Int, peak: Int, prominence: F64, at: Int) {
-  require 0 <= at <= peak < scores.size <= 1 << 48, are_finite(scores), is_positive(prominence)
+  require 0 <= at <= peak < scores.size <= max_list_size,
+    are_finite(scores),
+    is_positive(prominence)
   require 0 <= first <= peak, every k in first..=peak { scores[k] == scores[peak] }
   require scores[at] <= scores[peak], (scores[peak] - scores[at]) / prominence < 0.5
   require dips_before_higher(
@@ -70,7 +72,9 @@ proof fn right_reach_is_in_range(
   prominence: F64,
   at: Int,
 ) {
-  require 0 <= peak <= at < scores.size <= 1 << 48, are_finite(scores), is_positive(prominence)
+  require 0 <= peak <= at < scores.size <= max_list_size,
+    are_finite(scores),
+    is_positive(prominence)
   require peak <= last < scores.size, every k in peak..=last { scores[k] == scores[peak] }
   require scores[at] <= scores[peak], (scores[peak] - scores[at]) / prominence < 0.5
   require height == scores[peak]
@@ -95,7 +99,7 @@ proof fn right_reach_is_in_range(
 
 // This holds even if the outer depth has overflowed to infinity.
 proof fn crossing_is_between_items(whole: Int, here: F64, next: F64) {
-  require 0 <= whole < 1 << 48, 0.0 <= here < 0.5 <= next
+  require 0 <= whole < max_list_size, 0.0 <= here < 0.5 <= next
   claim F64(whole) <= F64(whole) + (0.5 - here) / (next - here) <= F64(whole + 1)
 
   prove 0.0 < 0.5 - here <= next - here

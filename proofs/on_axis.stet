@@ -122,7 +122,7 @@ spec fn can_be_searched(scores: [F64], coordinates: [F64], options: AxisOptions)
 }
 
 proof fn tops_have_widths_on_axis(all: [Candidate], scores: [F64], coordinates: [F64], ends: Ends) {
-  require coordinates.size == scores.size, scores.size <= 1 << 48, are_finite(scores)
+  require coordinates.size == scores.size, scores.size <= max_list_size, are_finite(scores)
   require are_in_order(coordinates), span_fits(coordinates), are_the_tops(all, scores, ends)
   claim every each in all {
     is_in_range(slow_peak_in_items(scores, each), scores.size)
@@ -134,7 +134,7 @@ proof fn tops_have_widths_on_axis(all: [Candidate], scores: [F64], coordinates: 
 }
 
 proof fn tops_are_measured_truly(each: Candidate, scores: [F64], coordinates: [F64], ends: Ends) {
-  require coordinates.size == scores.size, scores.size <= 1 << 48, are_finite(scores)
+  require coordinates.size == scores.size, scores.size <= max_list_size, are_finite(scores)
   require are_in_order(coordinates), span_fits(coordinates)
   require is_top(scores, each.top.first, each.top.last, ends), is_positive(each.prominence)
   require each.prominence == slow_prominence(scores, each.top.first, ends)
@@ -171,12 +171,15 @@ proof fn peaks_stay_apart(found: [AxisPeak], chosen: [Candidate], min_distance: 
 }
 
 proof fn true_peaks_stay_true_on_axis(peak: Peak, scores: [F64], coordinates: [F64], ends: Ends) {
-  require coordinates.size == scores.size, scores.size <= 1 << 48, is_true_peak(peak, scores, ends)
+  require coordinates.size == scores.size,
+    scores.size <= max_list_size,
+    is_true_peak(peak, scores, ends)
   claim is_true_axis_peak(slow_peak_on_axis(peak, coordinates), scores, coordinates, ends)
 }
 
 proof fn peaks_in_range_are_within_axis(peak: Peak, coordinates: [F64]) {
-  require peak.first <= peak.last < coordinates.size <= 1 << 48, is_in_range(peak, coordinates.size)
+  require peak.first <= peak.last < coordinates.size <= max_list_size,
+    is_in_range(peak, coordinates.size)
   require are_in_order(coordinates), span_fits(coordinates)
   claim is_within_axis(slow_peak_on_axis(peak, coordinates), coordinates)
 
@@ -194,7 +197,7 @@ proof fn peaks_in_range_are_within_axis(peak: Peak, coordinates: [F64]) {
 
 // A place between two items has a coordinate between theirs.
 proof fn places_keep_order(coordinates: [F64], place: F64, from: Int, to: Int) {
-  require 0 <= from <= to < coordinates.size <= 1 << 48, F64(from) <= place <= F64(to)
+  require 0 <= from <= to < coordinates.size <= max_list_size, F64(from) <= place <= F64(to)
   require are_in_order(coordinates)
   claim is_between(coordinate_of(coordinates, place), coordinates[from], coordinates[to])
 

@@ -85,7 +85,7 @@ proof fn measuring_commutes_with_filtering<Measured: Exact>(
 
 // Positions are exact as F64s, so spacing by them is the same as spacing by whole numbers.
 proof fn gaps_count_items(all: [Candidate], size: Int, options: Options) {
-  require size <= 1 << 48,
+  require size <= max_list_size,
     every each in all {
       each.top.middle() < size and identical(each.location, F64(each.top.middle()))
     }
@@ -103,12 +103,12 @@ proof fn gaps_count_items(all: [Candidate], size: Int, options: Options) {
 }
 
 proof fn wholes_keep_order(a: Int, b: Int) {
-  require 0 <= a <= b <= 1 << 48
+  require 0 <= a <= b <= max_list_size
   claim F64(a) <= F64(b)
 }
 
 proof fn whole_gap(a: Int, b: Int, options: Options) {
-  require 0 <= a <= 1 << 48, 0 <= b <= 1 << 48, a != b
+  require 0 <= a <= max_list_size, 0 <= b <= max_list_size, a != b
   claim (gap(F64(a), F64(b)) < options.spacing())
     == (-options.min_distance < a - b < options.min_distance)
 
@@ -123,14 +123,14 @@ proof fn difference_fits(a: F64, b: F64, lowest: F64, highest: F64) {
 }
 
 proof fn tops_have_widths_in_items(all: [Candidate], scores: [F64], ends: Ends) {
-  require scores.size <= 1 << 48, are_finite(scores), are_the_tops(all, scores, ends)
+  require scores.size <= max_list_size, are_finite(scores), are_the_tops(all, scores, ends)
   claim every each in all { is_in_range(slow_peak_in_items(scores, each), scores.size) } by {
     true_peaks_are_in_range(slow_peak_in_items(scores, each), scores, ends)
   }
 }
 
 proof fn true_peaks_are_in_range(peak: Peak, scores: [F64], ends: Ends) {
-  require scores.size <= 1 << 48, are_finite(scores), is_true_peak(peak, scores, ends)
+  require scores.size <= max_list_size, are_finite(scores), is_true_peak(peak, scores, ends)
   claim is_in_range(peak, scores.size)
 
   rules.reaches_are_in_range(scores, peak.first, peak.last, peak.position, peak.prominence, ends)
@@ -143,7 +143,7 @@ proof fn true_peaks_are_in_range(peak: Peak, scores: [F64], ends: Ends) {
 }
 
 proof fn true_peaks_are_limited_by_twins(peak: Peak, scores: [F64], ends: Ends) {
-  require scores.size <= 1 << 48, are_finite(scores), is_true_peak(peak, scores, ends)
+  require scores.size <= max_list_size, are_finite(scores), is_true_peak(peak, scores, ends)
   claim is_limited_by_twins(peak, scores)
 
   prove every twin in 0..peak.first {
@@ -157,8 +157,8 @@ proof fn true_peaks_are_limited_by_twins(peak: Peak, scores: [F64], ends: Ends) 
 
 // Rounding can't carry a result past a whole number, since those of this size are exact.
 proof fn sum_is_between(a: F64, a_low: Int, a_high: Int, b: F64, b_low: Int, b_high: Int) {
-  require 0 <= a_low <= a_high <= 1 << 48, F64(a_low) <= a <= F64(a_high)
-  require 0 <= b_low <= b_high <= 1 << 48, F64(b_low) <= b <= F64(b_high)
+  require 0 <= a_low <= a_high <= max_list_size, F64(a_low) <= a <= F64(a_high)
+  require 0 <= b_low <= b_high <= max_list_size, F64(b_low) <= b <= F64(b_high)
   claim (a + b).is_finite() and F64(a_low + b_low) <= a + b <= F64(a_high + b_high)
 
   prove F64(a_low) + F64(b_low) == F64(a_low + b_low)
@@ -166,7 +166,7 @@ proof fn sum_is_between(a: F64, a_low: Int, a_high: Int, b: F64, b_low: Int, b_h
 }
 
 proof fn difference_is_between(whole: Int, part: F64, low: Int) {
-  require 0 <= low <= whole <= 1 << 48, F64(low) <= part <= F64(whole)
+  require 0 <= low <= whole <= max_list_size, F64(low) <= part <= F64(whole)
   claim (F64(whole) - part).is_finite() and 0.0 <= F64(whole) - part <= F64(whole - low)
 
   prove F64(whole) - F64(low) == F64(whole - low)

@@ -3,7 +3,7 @@ part of width
 
 // The slow walk doesn't stop while it's above halfway.
 proof fn passes_over(scores: [F64], peak: Int, prominence: F64, inner: Int, from: Int) {
-  require 0 <= inner <= from <= peak < scores.size <= 1 << 56
+  require 0 <= inner <= from <= peak < scores.size <= max_list_size
   require every at in inner..from { not ((scores[peak] - scores[at]) / prominence >= 0.5) }
   claim identical(
     slow_reach_left(scores, peak, prominence, from),
@@ -14,7 +14,7 @@ proof fn passes_over(scores: [F64], peak: Int, prominence: F64, inner: Int, from
 }
 
 proof fn mirrored_reach(scores: [F64], peak: Int, prominence: F64, at: Int) {
-  require 0 <= peak <= at < scores.size <= 1 << 56
+  require 0 <= peak <= at < scores.size <= max_list_size
   decreases scores.size - at
   claim identical(
     slow_reach_left(scores.reversed(), scores.size - 1 - peak, prominence, scores.size - 1 - at),

@@ -151,6 +151,8 @@ pub fn find_in_scores_on_axis(
   proof peaks_stay_apart(found, chosen, options.min_distance)
   prove every each in wide {
     is_accounted_for_on_axis(each.top.first, each.top.last, found, scores, coordinates, options)
+  } by {
+    candidates_are_accounted_for(each, chosen, found, scores, coordinates, options)
   }
 
   found

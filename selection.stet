@@ -200,7 +200,7 @@ pub spec fn are_apart(candidates: [Candidate], min_distance: F64) -> Bool {
   }
 }
 
-spec fn is_crowded_out(loser: Candidate, kept: [Candidate], min_distance: F64) -> Bool {
+pub spec fn is_crowded_out(loser: Candidate, kept: [Candidate], min_distance: F64) -> Bool {
   any winner in kept { crowds(winner, loser, min_distance) }
 }
 

@@ -170,6 +170,29 @@ proof fn peaks_stay_apart(found: [AxisPeak], chosen: [Candidate], min_distance: 
   }
 }
 
+proof fn candidates_are_accounted_for(
+  each: Candidate,
+  chosen: [Candidate],
+  found: [AxisPeak],
+  scores: [F64],
+  coordinates: [F64],
+  options: AxisOptions,
+) {
+  require each.top.first <= each.top.last < scores.size <= max_list_size
+  require coordinates.size == scores.size
+  require each.prominence == slow_prominence(scores, each.top.first, options.ends)
+  require identical(
+    each.location,
+    blend(coordinates[each.top.first], coordinates[each.top.last], 0.5),
+  )
+  require found.size == chosen.size, every k, peak in found { stands_for(peak, chosen[k]) }
+  require each.prominence < options.min_prominence
+    or selection.has(chosen, each)
+    or selection.is_crowded_out(each, chosen, options.min_distance)
+
+  claim is_accounted_for_on_axis(each.top.first, each.top.last, found, scores, coordinates, options)
+}
+
 proof fn true_peaks_stay_true_on_axis(peak: Peak, scores: [F64], coordinates: [F64], ends: Ends) {
   require coordinates.size == scores.size,
     scores.size <= max_list_size,

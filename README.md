@@ -1,7 +1,7 @@
 # peaks
-Finds the peaks and valleys of any sequence that you can score, such as the lines in a spectrum or the summits of a route. Each comes with its position, its width and its *prominence*, which is how far it rises above the highest saddle that leads to higher ground.
+This Stet package finds the peaks and valleys of any sequence that you can score, such as the lines in a spectrum or the summits of a route. Each comes with its position, its width and its *prominence*, which is how far it rises above the highest saddle that leads to higher ground.
 
-Add it to your project with `stet add PATH/TO/THIS/FOLDER lab/peaks`, where `lab` is any scope that you like.
+Add it to your project with `stet add PATH/TO/THIS/FOLDER lab/peaks`, where `lab` is any scope that you like. Then save this program as src/main.stet, and run it with `stet run src/main.stet`. It lists the strong lines of a spectrum, with the most prominent first.
 
 ```stet
 import lab/peaks { Options }
@@ -23,8 +23,9 @@ fn main() {
 587 nm: prominence 8, width 2
 582 nm: prominence 4, width 3
 ```
-That counts in items. If yours are unevenly spaced, see [Uneven data](#uneven-data).
+That search measures widths and distances in items. If yours are unevenly spaced, see [Uneven data](#uneven-data). Read [Limits](#limits) before you rely on the answers. The last two sections say [what's proved](#whats-proved) and [what's only tested](#whats-only-tested).
 
+## Calls, options and results
 | Call | What it returns |
 |-|-|
 | `find(items, score, options)` | The peaks, from left to right. `score` gives an F64, and is called once for each item. |
@@ -37,7 +38,9 @@ That counts in items. If yours are unevenly spaced, see [Uneven data](#uneven-da
 | `min_prominence` | 0 | Less prominent peaks are left out. |
 | `min_distance` | 0 | Any two positions differ by at least this many items. Peaks claim their places in the order of `ranked`, and one that loses its place crowds out no other. |
 | `min_width` | 0 | Narrower peaks are left out. See [Spikes](#spikes). |
-| `ends` | `:cut_off` | What lies beyond the ends. See below. |
+| `ends` | `:cut_off` | This says what lies beyond [the ends](#the-ends-and-the-highest-peak). |
+
+`Options` and `AxisOptions` may gain more fields, so a pattern on either needs `..` to go on compiling, as in `Options { ends, .. } = options`.
 
 | A Peak's field | Meaning |
 |-|-|
@@ -88,7 +91,7 @@ Coordinates are finite, and either never fall or never rise. The first two that 
 | `find_in_scores_on_axis(scores, coordinates, options)` | The same as `find_on_axis`, for two lists of F64. |
 | `ranked_on_axis(found)` | The peaks in the order of `ranked`. |
 
-`AxisOptions` is like `Options`, but its `min_width` and `min_distance` are both F64s in the coordinates' units. Two peaks crowd each other if the larger location minus the smaller is less than `min_distance`. There's no allowance for rounding, so peaks at 0.1 and 0.3 are a little under 0.2 apart. The default is 0. Zero or less asks for no spacing, even of peaks at one location, and infinity keeps only the best.
+`AxisOptions` is like `Options`, but its `min_width` and `min_distance` are both F64s in the coordinates' units. Two peaks crowd each other if the larger location minus the smaller is less than `min_distance`. The default is 0. Zero or less asks for no spacing, even of peaks at one location, and infinity keeps only the best.
 
 | An AxisPeak's field | Meaning |
 |-|-|
@@ -96,16 +99,14 @@ Coordinates are finite, and either never fall or never rise. The first two that 
 | `location` | Midway between the coordinates of its top's first and last items. |
 | `left_edge`, `right_edge` | A Peak's edges, as coordinates. An edge a third of the way from one item to the next lies a third of the way between their coordinates. On a falling axis, the left edge is the larger. |
 | `width` | The distance between the edges. It may be 0, and is never negative. |
-| `centre` | Midway between the edges, which places a noisy line better than its top does. |
+| `centre` | Midway between the edges. |
 
 ## Spikes
 A cosmic ray or a sensor glitch makes a spike that's one reading wide, and often too prominent for any threshold to remove. `min_width` leaves out each peak or valley whose `width` is less than it. In `0 9 0 2 4 2 0` the widths are 1 and 2, so `Options { min_width: 1.5 }` keeps only the second peak.
 - It's an F64, in items. On an axis it's in the coordinates' units, so they affect which peaks are wide enough.
-- An equal width is enough, and there's no allowance for rounding. Zero or less leaves nothing out, even a peak of width 0. Infinity leaves everything out.
+- An equal width is enough. Zero or less leaves nothing out, even a peak of width 0. Infinity leaves everything out.
 - Narrow peaks are left out before spacing, so they crowd out no others. With a `min_distance`, raising `min_width` can therefore bring back a peak that a spike had crowded out.
 - The scores are never smoothed, and a peak that's left out still shapes the prominence and width of the others.
-
-**A spike that sits on a real line can take that line's prominence, so the line may be lost with it.** A `min_width` of 2 keeps the line in `0 2 4 6 5 4 2 0`, but finds nothing in `0 2 4 6 5 30 2 0`.
 
 ## Equally high peaks
 Rounded data often reaches the same highest value several times on one summit. The earliest of those tops counts as the highest and gets the summit's prominence. Each later one is measured from a dip, so `min_prominence` removes the repeats. In `0 5 3 5 0`, the prominences are 5 and 2. **This differs from SciPy,** which gives both 5.
@@ -123,9 +124,17 @@ Rounded data often reaches the same highest value several times on one summit. T
 
 In `0 10 2 5 4`, the prominences are 8 and 1 if it was cut off, and 10 and 3 if it's complete. An empty or level sequence has no peaks.
 
+## Limits
+- **A spike can survive `min_width`.** It's measured halfway down its prominence, which may be below its own foot, so the 9 in `0 2 4 6 5 9 2 0` is about 3.4 wide. A long step on an axis widens it too.
+- **`min_width` can lose a real line** that has a spike on it, is split by one low reading, or is cut off. A minimum of 3 keeps the line in `0 2 4 6 8 6 4 2 0`, but finds nothing in `0 2 4 6 0 6 4 2 0`.
+- **Where two lines overlap, the stronger one's `width` can cover both,** and its `centre` can lie in the dip. `location` serves better there. In `0 10 6 9 0` at `0 1 2 3 4`, the 10 has location 1, but a centre of about 1.97.
+- **With `:cut_off`, a strong line that ends just past its top has little prominence,** so a threshold or spacing can remove it. The 100 in `0 5 0 100 99` has a prominence of 1. `:complete` keeps it.
+- **Filling a gap with a low number makes false summits** on either side. Interpolate across the gap, or leave those items out and search on an axis.
+- **Rounding can decide any limit that a peak is exactly on,** whether it's the threshold, the width or the distance. A threshold of 0.2 finds nothing in `0.1 0.3 0.1`. Rounding can also break a tie in prominence. Where a score is halfway down a peak, it can move an edge by whole items: `1 3 2 2 2 1` has width 1.5, but `0.1 0.3 0.2 0.2 0.2 0.1` has width 3.5.
+
 ## Bad input
 Nothing is skipped silently. A search fails with a `Problem`, or with your scoring function's own failure.
-- `:not_finite(position)` names the first score that's NaN or infinite. Fill or cut out the gaps in your data first.
+- `:not_finite(position)` names the first score that's NaN or infinite.
 - `:range_too_wide` means that the highest score minus the lowest overflows an F64.
 - `:threshold_is_nan` means that `min_prominence` or `min_width` is NaN.
 
@@ -150,7 +159,7 @@ A `min_width` above 0 first measures the width of every peak, even those under t
 ## What's proved
 These hold for all scores, coordinates and options, if memory doesn't run out. The proofs take Stet's own library, such as its sort, as correct.
 
-Measurements are proved to match *the slow way*, which walks outward from a peak an item at a time, as rules.stet defines. It uses floating point, so they aren't proved to be close to what exact arithmetic gives. Where a score is halfway down a peak, rounding can move an edge by whole items: `1 3 2 2 2 1` has width 1.5, but `0.1 0.3 0.2 0.2 0.2 0.1` has width 3.5.
+Measurements are proved to match *the slow way*, which walks outward from a peak an item at a time, as rules.stet defines. It uses floating point, so they aren't proved to be close to what exact arithmetic gives.
 
 For both `find_in_scores` and `find_in_scores_on_axis`:
 - Everything that's returned is a real peak, returned once and in order.
@@ -173,8 +182,7 @@ For `find_in_scores_on_axis`, also:
 `ranked` and `ranked_on_axis` return the peaks that you gave them, in the order described. They never panic, and always end. If you make up a peak whose prominence is NaN, it goes last.
 
 The other four searches take any type of item. These rules are proved for the sample types and functions in proved.stet, and not for yours:
-- `find` gives what `find_in_scores` does for the items' scores: the same peaks, or the same `Problem`.
-- `find_valleys` gives what `find` does for the negated scores: the same peaks, or the same `Problem`.
+- `find` gives what `find_in_scores` does for the items' scores, and `find_valleys` what it does for the negated scores: the same peaks, or the same `Problem`.
 - Both call `score` once for each item, in order. If it fails, they stop there and pass that failure on, whatever else is wrong.
 - `find_on_axis` gives what `find_in_scores_on_axis` does for the items' scores and coordinates, and `find_valleys_on_axis` what it does for the negated scores: the same peaks, or the same failure.
 - Those two call `score` and `coordinate` once each for each item, in order. They stop at the first failure, with an item's score before its coordinate, and pass it on, whatever else is wrong.
@@ -185,10 +193,11 @@ Linear time is only partly proved. The proofs count one kind of step in each of 
 - Apart from its sort, spacing compares positions or locations at most four times as often as there are peaks.
 
 ## What's only tested
-- That searches and ranking, with or without coordinates, don't take quadratic time. They're run on 300,000 scores or more, in shapes that make simpler methods for flat tops, prominence, sorting, spacing and edges run out of steps or time. Those include both kinds of `ends`, and scores near -2,000,000,000. But tests can't try every range of scores, so slow work outside the two counted loops could still go unnoticed. The times and memory under Speed were measured by hand, and no test checks them.
-- That a Peak's `width` is `right_edge - left_edge`, apart from rounding.
-- That turning a peak's top and edges into coordinates, and finding its centre, adds no error but rounding.
-- The default options, and the wording of each `Problem` and `AxisProblem`.
-- That a program which says `must terminate` and `must only panic explicitly` can import the package. Stet refuses one that says `must not panic`, since the proof that a search never panics doesn't carry over to an importer.
+- Searches and ranking, with or without coordinates, don't take quadratic time. They're run on 300,000 scores or more, in shapes that make simpler methods for flat tops, prominence, sorting, spacing and edges run out of steps or time. Those include both kinds of `ends`, and scores near -2,000,000,000. But tests can't try every range of scores, so slow work outside the two counted loops could still go unnoticed. The times and memory under Speed were measured by hand, and no test checks them.
+- A Peak's `width` is `right_edge - left_edge`, apart from rounding.
+- Turning a peak's top and edges into coordinates, and finding its centre, adds no error but rounding.
+- The default options are as listed, and each `Problem` and `AxisProblem` has the right wording.
+- The two programs on this page print what's shown.
+- A program that says `must terminate` and `must only panic explicitly` can import the package. Stet refuses one that says `must not panic`, since the proof that a search never panics doesn't carry over to an importer.
 
 The tests also compare the package with a separate slow version, on every short sequence of four levels or of eight extreme floats, and on generated ones. With coordinates, they compare it on short sequences with uneven steps and on long random ones, in both directions, and try extreme and generated coordinates. With a minimum width, the slow version goes by the widths that the package reports, once it has checked those against its own.

@@ -28,7 +28,7 @@ pub data AxisPeak {
   // A Peak's edges, as coordinates. Left means earlier, so on a falling axis it's the larger.
   left_edge: F64,
   right_edge: F64,
-  // Midway between its edges, which places a noisy line better than its location does.
+  // Midway between its edges. Where two lines overlap, that can be in the dip between them.
   centre: F64,
 }
 

@@ -191,6 +191,7 @@ spec fn slow_peak_in_items(scores: [F64], candidate: Candidate) -> Peak {
   }
 }
 
+// What a peak that was measured in items has to become, in the coordinates' units.
 spec fn slow_peak_on_axis(peak: Peak, coordinates: [F64]) -> AxisPeak {
   opaque
 

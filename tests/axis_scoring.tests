@@ -19,7 +19,7 @@ data Reading { id: Int, value: F64?, metres: F64? }
 data NoScore { id: Int }
 data NoCoordinate { id: Int }
 
-fn Search.run(self, readings: [Reading], options: AxisOptions) -> List<AxisPeak> {
+fn Search.run_on_axis(self, readings: [Reading], options: AxisOptions) -> List<AxisPeak> {
   match self {
     :for_peaks => peaks.find_on_axis(readings, score, locate, options)
     :for_valleys => peaks.find_valleys_on_axis(readings, score, locate, options)
@@ -42,7 +42,7 @@ test "each item is scored once and then located once, in order" {
   size = each(0..=3)
   readings = List.filled_by(size, id => Reading { id, value: F64(id % 2), metres: F64(id) })
   _ = each(Search.all)
-    .run(readings, AxisOptions { min_distance: each(0.0, 2.0), min_width: each(0.0, 1.0) })
+    .run_on_axis(readings, AxisOptions { min_distance: each(0.0, 2.0), min_width: each(0.0, 1.0) })
   expect Diary.entries == every_call[..2 * size]
 }
 
@@ -56,7 +56,7 @@ test "a failure to score ends the search, and comes before any other problem" {
     min_width: each(0.0, F64.nan()),
   }
 
-  expect each(Search.all).run(readings, options) fails NoScore { id: 1 }
+  expect each(Search.all).run_on_axis(readings, options) fails NoScore { id: 1 }
   expect Diary.entries == every_call[..3]
 }
 
@@ -71,6 +71,6 @@ test "so does a failure to give a coordinate, even if a later item has no score"
     min_width: each(0.0, F64.nan()),
   }
 
-  expect each(Search.all).run(readings, options) fails NoCoordinate { id: 1 }
+  expect each(Search.all).run_on_axis(readings, options) fails NoCoordinate { id: 1 }
   expect Diary.entries == every_call[..4]
 }
